@@ -1,0 +1,137 @@
+// What she decides: the areas of the picture, their tones, and the order of the work.
+import unicode
+import ./strip { Strip }
+import ./times { Seconds }
+
+pub type Name = Text where is_name(it), "has to be one line of text"
+
+fn is_name(text: Str) -> Bool {
+  not unicode.trim(text).is_empty() and not text.chars.any(char => char.is_unsafe_to_print())
+}
+
+// An area is drawn before its first dip and varnished after its last.
+pub data Area { name: Name, tone: Size, first_dip: Size, last_dip: Size }
+
+pub fn Area.is_open_in(self, dip: Int) -> Bool { @first_dip <= dip <= @last_dip }
+
+// The program proposes a dip's length, unless she has fixed it.
+pub type Dip = proposed | fixed(Seconds)
+
+pub type Plan {
+  pub readonly strip: Strip = Strip {},
+  pub readonly areas: List<Area> = [],
+  pub readonly dips: List<Dip> = [:proposed],
+}
+  claim @dips.size >= 1
+  // Every area has a tone from the strip, and lies open for at least one dip.
+  claim every area in @areas {
+    area.tone < @strip.patches.size and area.first_dip <= area.last_dip < @dips.size
+  }
+
+pub type Refusal =
+  | bad_name
+  | name_taken(Text)
+  | no_strip
+  | no_such_tone
+  | tone_in_use(Area)
+  | only_dip
+  | only_dip_of(Text)
+
+pub fn Refusal.message(self) -> Text {
+  match self {
+    :bad_name => "Type a name, on one line."
+    :name_taken(name) => "There's already an area called {name}."
+    :no_strip => "Enter your test strip first."
+    :no_such_tone => "Your test strip doesn't have that tone."
+    :tone_in_use(area) => "{area.name} has tone {area.tone + 1}, which this strip doesn't have."
+    :only_dip => "A plan needs at least one dip."
+    :only_dip_of(name) => "This is the only dip that bites {name}. Move that area first."
+  }
+}
+
+pub fn Plan.new() -> Plan { Plan {} }
+
+// The time that would give this area its tone.
+pub fn Plan.target(self, area: Size) -> strip.PatchTime { @strip.patches[@areas[area].tone] }
+
+// Areas keep the numbers of their tones, so a strip made with fresh acid retimes the whole plan.
+pub fn Plan.set_strip(edit self, take new: Strip) {
+  if @areas.first_where(area => area.tone >= new.patches.size) is some(area) {
+    fail Refusal.tone_in_use(area)
+  }
+
+  @strip = new
+}
+
+// The new area has the lightest tone, and lies open for every dip.
+pub fn Plan.add_area(edit self, typed: Str) {
+  if @strip.patches.is_empty() { fail Refusal.no_strip }
+  name = @free_name(typed, owner: none)
+  @areas.push(Area { name, tone: 0, first_dip: 0, last_dip: @dips.size - 1 })
+}
+
+pub fn Plan.rename_area(edit self, area: Size, typed: Str) {
+  @areas[area].name = @free_name(typed, owner: area)
+}
+
+// The checklist tells areas apart only by their names, so two can't share one.
+fn Plan.free_name(self, typed: Str, owner: Size?) -> Name {
+  name = Name.of(Text(unicode.trim(typed))) else fail Refusal.bad_name
+  key = unicode.name_key(name)
+  for index, area in @areas {
+    if owner != index and unicode.name_key(area.name) == key { fail Refusal.name_taken(area.name) }
+  }
+
+  name
+}
+
+pub fn Plan.remove_area(edit self, area: Size) { _ = @areas.remove(area) }
+
+pub fn Plan.set_tone(edit self, area: Size, tone: Int) {
+  if not 0 <= tone < @strip.patches.size { fail Refusal.no_such_tone }
+  @areas[area].tone = tone
+}
+
+// Moves an area's drawing. Its varnishing is pushed along if that would come first.
+pub fn Plan.draw_before(edit self, area: Size, dip: Size) {
+  require dip < @dips.size
+
+  @areas[area].last_dip = max(@areas[area].last_dip, dip)
+  @areas[area].first_dip = dip
+}
+
+// Moves an area's varnishing. Its drawing is pushed along if that would come later.
+pub fn Plan.varnish_after(edit self, area: Size, dip: Size) {
+  require dip < @dips.size
+
+  @areas[area].first_dip = min(@areas[area].first_dip, dip)
+  @areas[area].last_dip = dip
+}
+
+pub fn Plan.set_dip(edit self, dip: Size, length: Dip) { @dips[dip] = length }
+
+// Adds a dip right after this one, with the same areas open.
+pub fn Plan.add_dip_after(edit self, dip: Size) {
+  require dip < @dips.size
+
+  @dips.insert(dip + 1, :proposed)
+  for edit area in @areas {
+    if area.first_dip > dip { area.first_dip += 1 }
+    if area.last_dip >= dip { area.last_dip += 1 }
+  }
+}
+
+pub fn Plan.remove_dip(edit self, dip: Size) {
+  require dip < @dips.size
+
+  if @dips.size == 1 { fail Refusal.only_dip }
+  if @areas.first_where(area => area.first_dip == dip and area.last_dip == dip) is some(area) {
+    fail Refusal.only_dip_of(area.name)
+  }
+
+  _ = @dips.remove(dip)
+  for edit area in @areas {
+    if area.first_dip > dip { area.first_dip -= 1 }
+    if area.last_dip >= dip { area.last_dip -= 1 }
+  }
+}

@@ -1,0 +1,72 @@
+import ./samples { harbor }
+
+fn Plan.spans(self) -> List<(Int, Int)> {
+  @areas.map(area => (area.first_dip + 1, area.last_dip + 1))
+}
+
+test "a new area has the lightest tone and is open throughout" {
+  var plan = harbor()
+  plan.add_area("  Gulls ")
+  expect plan.areas[4] == Area { name: "Gulls", tone: 0, first_dip: 0, last_dip: 2 }
+  expect plan.target(4) == 30
+}
+
+test "an area needs a strip, and a name of its own" {
+  var empty = Plan.new(), plan = harbor()
+  expect empty.add_area("Sky") fails :no_strip
+  expect plan.add_area(each("", " ", "\u{3000}", "a\nb", "\x1b[2J")) fails :bad_name
+  expect plan.add_area("sky ") fails :name_taken("Sky")
+  expect plan.rename_area(1, "SKY") fails :name_taken("Sky")
+  expect plan == harbor()
+
+  plan.rename_area(0, "SKY")
+  expect plan.areas[0].name == "SKY"
+}
+
+test "a tone has to be on the strip" {
+  var plan = harbor()
+  expect plan.set_tone(0, each(-1, 4)) fails :no_such_tone
+  expect plan.set_strip(Strip.parse("1m 2m 3m")) fails :tone_in_use(Area { name: "Boat", .. })
+  expect plan == harbor()
+}
+
+test "a new strip retimes the tones" {
+  var plan = harbor()
+  plan.set_strip(Strip.parse("1m 2m 4m 8m"))
+  expect plan.target(1) == 240
+}
+
+test "drawing and varnishing move, and push each other along" {
+  var plan = harbor()
+  plan.draw_before(0, 1)
+  plan.draw_before(1, 1)
+  plan.varnish_after(2, 1)
+  plan.varnish_after(3, 0)
+  expect plan.spans() == [(2, 2), (2, 2), (1, 2), (1, 1)]
+}
+
+test "a new dip has the same areas open as the one before it" {
+  var plan = harbor()
+  plan.set_dip(1, :fixed(45))
+  plan.add_dip_after(1)
+  expect plan.spans() == [(1, 1), (1, 3), (1, 4), (4, 4)]
+  expect plan.dips == [:proposed, :fixed(45), :proposed, :proposed]
+}
+
+test "removing a dip undoes adding it" {
+  var plan = harbor()
+  dip = each(0..3)
+  plan.add_dip_after(dip)
+  plan.remove_dip(dip + each(0, 1))
+  expect plan == harbor()
+}
+
+test "a dip stays if nothing else bites an area" {
+  var empty = Plan.new(), plan = harbor()
+  expect empty.remove_dip(0) fails :only_dip
+  expect plan.remove_dip(2) fails :only_dip_of("Mast")
+
+  plan.remove_area(3)
+  plan.remove_dip(2)
+  expect plan.spans() == [(1, 1), (1, 2), (1, 2)]
+}

@@ -1,0 +1,102 @@
+import ./samples { harbor, plan_of }
+
+test "a good order gets exact lengths" { expect dip_lengths(harbor()) == [30, 90, 120] }
+
+test "a dip that bites nothing gets no time" {
+  expect dip_lengths(Plan.new()) == [0]
+  expect dip_lengths(plan_of("1m", 3, [("Sky", 1, 2, 2)])) == [0, 60, 0]
+}
+
+test "a spare dip gets no time" {
+  expect dip_lengths(plan_of("1m", 2, [("Sky", 1, 1, 2)])) == [60, 0]
+}
+
+test "an order that would need a negative dip gets none, and its areas share the miss" {
+  // The exact answer would be 4:00 and then -3:00. At 2:00, each is out by a factor of two.
+  plan = plan_of("1m 4m", 2, [("Sky", 1, 1, 2), ("Boat", 2, 1, 1)])
+  [first, second] = dip_lengths(plan) else panic("there are two dips")
+  expect 117 <= first <= 123 and second == 0
+}
+
+test "a conflict doesn't spoil an area that has no part in it" {
+  plan = plan_of("1m 4m 5m", 2, [("Sky", 1, 1, 1), ("Boat", 2, 1, 1), ("Hull", 3, 1, 2)])
+  expect dip_lengths(plan).sum() == 300
+}
+
+test "the other dips make up for one that she fixed" {
+  var plan = harbor()
+  plan.set_dip(0, :fixed(45))
+  expect dip_lengths(plan) == [45, 75, 120]
+}
+
+test "the longest and the shortest times can meet" {
+  plan = plan_of("1s 4294967295s", 2, [("Sky", 1, 1, 1), ("Boat", 2, 1, 2)])
+  expect dip_lengths(plan) == [1, 4294967294]
+}
+
+type Position = Int where 0 <= it < 8
+type Length = Int where 0 <= it <= 3600
+
+test "targets that some lengths meet are met exactly" (
+  lengths: [Length; 8],
+  is_fixed: [Bool; 8],
+  ends: List<(Position, Position)>,
+) {
+  spans = ends
+    .map(((a, b)) => (min(a, b), max(a, b) + 1))
+    .filter(((from, to)) => lengths[from..to].any(length => length > 0))
+  if spans.is_empty() { return }
+
+  targets = spans.map(((from, to)) => Int(lengths[from..to].sum(length => Int(length))))
+  patches = Set.of(targets).keys().sorted()
+  var plan = plan_of(patches.map(time => "{time}s").join(" "), 8, [])
+  for index, (from, to) in spans {
+    plan.add_area("{index}")
+    plan.set_tone(index, patches.find(targets[index]) else panic("each target has a patch"))
+    plan.draw_before(index, from)
+    plan.varnish_after(index, to - 1)
+  }
+
+  for dip in 0..8 {
+    if is_fixed[dip] { plan.set_dip(dip, :fixed(lengths[dip])) }
+  }
+
+  proposed = dip_lengths(plan)
+  expect spans.map(((from, to)) => proposed[from..to].sum()) == targets
+}
+
+// For each area, how many times too long or too short its time is.
+fn misses(plan: Plan, lengths: [Int]) -> List<F64> {
+  List.filled_by(plan.areas.size, index => {
+    area = plan.areas[index]
+    time = F64(lengths[area.first_dip..area.last_dip + 1].sum())
+    target = F64(plan.target(index))
+    max(time / target, target / time)
+  })
+}
+
+fn worst(ratios: [F64]) -> F64 { ratios.max_by(ratio => ratio) else 1.0 }
+
+type Third = Int where 1 <= it <= 3
+
+test "no other lengths do better, by a search of them all" (areas: [(Third, Third, Third); 4]) {
+  var plan = plan_of("2s 5s 9s", 3, [])
+  for index, (tone, a, b) in areas {
+    plan.add_area("{index}")
+    plan.set_tone(index, tone - 1)
+    plan.draw_before(index, min(a, b) - 1)
+    plan.varnish_after(index, max(a, b) - 1)
+  }
+
+  ours = misses(plan, dip_lengths(plan))
+  for code in 0..1000 {
+    other = misses(plan, [code / 100, code / 10 % 10, code % 10])
+
+    // The slack shrinks by a twentieth at each step, so the worst miss is within a step of the
+    // best.
+    expect (worst(ours) - 1.0) * 0.95 <= worst(other) - 1.0 + 0.002
+
+    // No area can get closer unless another gets further.
+    expect other == ours or [0, 1, 2, 3].any(index => other[index] > ours[index])
+  }
+}

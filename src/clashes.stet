@@ -1,0 +1,80 @@
+// Finds and names the areas that would print in the wrong order of darkness.
+import ./schedule { Schedule }
+import ./times
+
+// An area that's meant to be darker than some others, but gets less time than they do, or the same.
+pub data Clash { darker: Size, lighter: List<Size>, is_tie: Bool }
+
+pub spec fn is_clash(schedule: Schedule, darker: Int, lighter: Int, is_tie: Bool) -> Bool {
+  areas = schedule.plan.areas
+  totals = schedule.times
+  0 <= darker < areas.size
+    and 0 <= lighter < areas.size
+    and areas[darker].tone > areas[lighter].tone
+    and if is_tie { totals[darker] == totals[lighter] } else { totals[darker] < totals[lighter] }
+}
+
+// Returns the ties, or else the areas that get less time than lighter ones.
+pub fn find(schedule: Schedule, is_tie: Bool) -> List<Clash> {
+  spec count = schedule.times.size
+
+  // No clash is missed.
+  claim every dark in 0..count {
+    every light in 0..count {
+      if is_clash(schedule, dark, light, is_tie) {
+        any clash in result { clash.darker == dark and clash.lighter.has(light) }
+      }
+    }
+  }
+
+  // No area is named without cause.
+  claim every clash in result {
+    clash.is_tie == is_tie
+      and clash.lighter.size > 0
+      and every light in clash.lighter { is_clash(schedule, clash.darker, light, is_tie) }
+  }
+
+  var found = List<Clash>()
+  for darker in 0..schedule.times.size {
+    lighter = lighter_than(schedule, darker, is_tie)
+    if not lighter.is_empty() { found.push(Clash { darker, lighter, is_tie }) }
+  }
+
+  found
+}
+
+fn lighter_than(schedule: Schedule, darker: Size, is_tie: Bool) -> List<Size> {
+  claim every light in result { is_clash(schedule, darker, light, is_tie) }
+  claim every light in 0..schedule.times.size {
+    if is_clash(schedule, darker, light, is_tie) { result.has(light) }
+  }
+
+  tone = schedule.plan.areas[darker].tone
+  time = schedule.times[darker]
+  var found = List<Size>()
+  for other, area in schedule.plan.areas {
+    clashes = if is_tie { schedule.times[other] == time } else { schedule.times[other] > time }
+    if area.tone < tone and clashes { found.push(other) }
+  }
+
+  found
+}
+
+// A sentence for each clash, with the ties last.
+pub fn warnings(schedule: Schedule) -> List<Text> {
+  found = find(schedule, is_tie: false) + find(schedule, is_tie: true)
+  found.map(clash => clash.message(schedule))
+}
+
+fn Clash.message(self, schedule: Schedule) -> Text {
+  darker = schedule.plan.areas[@darker].name
+  lighter = list_in_words(@lighter.map(area => Text(schedule.plan.areas[area].name)))
+  time = times.in_words(schedule.times[@darker])
+  outcome = if @is_tie { "the same time" } else { "less time" }
+  "{darker} should be darker than {lighter}, but gets {outcome} ({time})."
+}
+
+fn list_in_words(names: [Text]) -> Text {
+  last = names.size - 1
+  if last == 0 { names[0] } else { "{names[..last].join(", ")} and {names[last]}" }
+}

@@ -1,0 +1,35 @@
+import ./plan { Plan }
+import ./samples { harbor, plan_of }
+
+fn messages(plan: Plan) -> List<Text> { warnings(Schedule.new(plan)) }
+
+test "a good order has no clashes" { expect messages(each(Plan.new(), harbor())) == [] }
+
+test "areas of one tone don't clash, whatever their times" {
+  var plan = plan_of("1m", 2, [("Sky", 1, 1, 1), ("Sea", 1, 1, 2)])
+  plan.set_dip(1, :fixed(20))
+  expect messages(plan) == []
+}
+
+test "a darker area with less time is named, with the lighter one" {
+  var plan = plan_of("1m 4m", 2, [("Sky", 1, 1, 2), ("Boat", 2, 1, 1)])
+  plan.set_dip(0, :fixed(60))
+  plan.set_dip(1, :fixed(1))
+  expect messages(plan) == ["Boat should be darker than Sky, but gets less time (1 min)."]
+}
+
+test "a wrong order is named even if the proposal evens the times out" {
+  plan = plan_of("1m 4m", 2, [("Sky", 1, 1, 2), ("Boat", 2, 1, 1)])
+  expect messages(plan) == ["Boat should be darker than Sky, but gets the same time (1 min 59 s)."]
+}
+
+test "every lighter area is named, and ties come last" {
+  areas = [("Sky", 1, 1, 1), ("Sand", 1, 1, 1), ("Sea", 2, 1, 1), ("Boat", 3, 2, 2)]
+  var plan = plan_of("1m 2m 4m", 2, areas)
+  plan.set_dip(0, :fixed(60))
+  plan.set_dip(1, :fixed(0))
+  expect messages(plan) == [
+    "Boat should be darker than Sky, Sand and Sea, but gets less time (0 s).",
+    "Sea should be darker than Sky and Sand, but gets the same time (1 min).",
+  ]
+}

@@ -1,0 +1,92 @@
+import ./samples { harbor, plan_of }
+
+test "the checklist has each step in order, and the totals" {
+  expect text(Schedule.new(harbor())) == """
+    ETCHING CHECKLIST
+
+    Dip 1 of 3
+      [ ] Draw Sky
+      [ ] Draw Sea
+      [ ] Draw Boat
+      [ ] Dip for 30 s, then rinse and dry
+
+    Dip 2 of 3
+      [ ] Varnish Sky
+      [ ] Let the varnish dry
+      [ ] Dip for 1 min 30 s, then rinse and dry
+
+    Dip 3 of 3
+      [ ] Draw Mast
+      [ ] Varnish Sea
+      [ ] Let the varnish dry
+      [ ] Dip for 2 min, then rinse and dry
+
+    Time in the bath: 4 min
+
+    Area  Tone  Target   Gets
+    Sky      1    30 s   30 s
+    Sea      3   2 min  2 min
+    Boat     4   4 min  4 min
+    Mast     3   2 min  2 min
+
+    """
+}
+
+test "the checklist warns of clashes, misses and empty dips" {
+  var plan = plan_of("1m 4m", 3, [("Sky", 1, 1, 2), ("Boat", 2, 1, 1)])
+  plan.set_dip(0, :fixed(60))
+  plan.set_dip(1, :fixed(30))
+  page = text(Schedule.new(plan))
+  expect page.contains("! Boat should be darker than Sky, but gets less time (1 min).")
+  expect page.contains("30 s too long") and page.contains("3 min too short")
+  expect page.contains("keep the plate out of the bath") and not page.contains("Dip for 0")
+}
+
+fn seconds_in(words: Str) -> Int {
+  (before, after) = words.cut_text(" min")
+  rest = after else return before.trim_suffix(" s").trim().to_int() else 0
+  60 * (before.to_int() else panic("{words} has no minutes")) + seconds_in(rest)
+}
+
+// Does what the page says to a plate, and returns how long each name was bitten.
+fn follow(page: Str) -> Map<Text, Int> {
+  var bare = Set<Text>(), totals = Map<Text, Int>()
+  for line in page.lines() {
+    step = line.strip_prefix("  [ ] ") else continue
+    if step.strip_prefix("Draw ") is some(name) {
+      expect not totals.has(name)
+      totals[name] = 0
+      bare.add(name)
+    } else if step.strip_prefix("Varnish ") is some(name) {
+      expect bare.has(name)
+      bare.retain(other => other != name)
+    } else if step.strip_prefix("Dip for ") is some(rest) {
+      for name in bare { totals[name] += seconds_in(rest.cut(',').0) }
+    }
+  }
+
+  totals
+}
+
+type Place = Int where 1 <= it <= 5
+
+test "someone who follows the page gets the schedule's times" (
+  areas: List<(Place, Place, Place)>,
+  fixed: [u8?; 5],
+) {
+  var plan = plan_of("10s 45s 1m 150s 10m", 5, [])
+  for index, (tone, first, last) in areas {
+    plan.add_area("Area {index}")
+    plan.set_tone(index, tone - 1)
+    plan.draw_before(index, first - 1)
+    plan.varnish_after(index, last - 1)
+  }
+
+  for dip, length in fixed {
+    if length is some(seconds) { plan.set_dip(dip, :fixed(seconds)) }
+  }
+
+  schedule = Schedule.new(plan)
+  expect follow(text(schedule)).entry_list().map(entry => (entry.key, entry.value)).sorted()
+    == List.filled_by(areas.size, index => ("Area {index}", schedule.times[index])).sorted()
+}

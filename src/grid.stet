@@ -1,0 +1,62 @@
+// Draws the table of areas.
+import extra/tui { Frame, Style }
+import ./app { App }
+import ./times { clock }
+
+const muted = Style { dim: true }
+const header_rows = 2
+
+// Returns the first and the end of the items to show, keeping the selected one near the middle.
+pub fn window(count: Int, room: Int, selected: Int) -> (Int, Int) {
+  shown = min(count, max(room, 1))
+  first = (selected - shown / 2).clamp(0, count - shown)
+  (first, first + shown)
+}
+
+pub fn draw(edit frame: Frame, app: App) {
+  (first, end) = window(app.schedule.plan.areas.size, frame.rows - header_rows, app.area)
+  _ = draw_areas(edit frame, app, first, end)
+}
+
+// Returns the column after the last that it used.
+fn draw_areas(edit frame: Frame, app: App, first: Int, end: Int) -> Int {
+  plan = app.schedule.plan
+  longest_name = plan.areas.map(area => tui.display_width(area.name)).max() else 0
+  name_width = max(min(longest_name, frame.columns / 5), 6)
+  longest_time = max(plan.strip.patches.last() else 0, app.schedule.times.max() else 0)
+  time_width = max(clock(longest_time).size, 6) + 1
+  tone_column = name_width + 3
+  gets_column = tone_column + 4 + time_width
+
+  if end - first < plan.areas.size {
+    frame.put(2, 0, "{first + 1}-{end} of {plan.areas.size}", muted)
+  }
+
+  frame.put(2, 1, "Area", muted)
+  frame.put(
+    tone_column,
+    1,
+    "Tone" + "Target".pad_start(time_width) + "Gets".pad_start(time_width),
+    muted,
+  )
+
+  for index in first..end {
+    area = plan.areas[index]
+    row = header_rows + index - first
+    style = Style { bold: index == app.area }
+    if index == app.area { frame.put(0, row, ">", style) }
+    frame.put(2, row, tui.truncate(area.name, name_width), style)
+
+    target = clock(plan.target(index)).pad_start(time_width)
+    frame.put(tone_column, row, "{area.tone + 1}".pad_start(4) + target, style)
+
+    is_on_target = app.schedule.miss(index) == 0
+    gets = clock(app.schedule.times[index]).pad_start(time_width)
+    frame.put(gets_column, row, gets, Style {
+      ..style,
+      color: if is_on_target { :green } else { :yellow },
+    })
+  }
+
+  gets_column + time_width
+}

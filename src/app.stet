@@ -5,15 +5,16 @@ import ./schedule { Schedule }
 import ./strip { BadStrip, Strip }
 import ./times { BadTime }
 
-pub type Question = strip_times | new_area | area_name
+pub type Question = strip_times | new_area | area_name | dip_length
 
 // The app is copied for each key, so its large parts are Frozen.
 pub type App {
   pub readonly schedule: Frozen<Schedule>,
   pub readonly warnings: Frozen<List<Text>>,
   past: List<Frozen<Plan>> = [],
-  // The cursor's row. It's 0 if there are no areas.
+  // The cursor's row and column. The row is 0 if there are no areas.
   pub readonly area: Size = 0,
+  pub readonly dip: Size = 0,
   pub readonly question: Question? = none,
   pub answer: Text = "",
   // What came of the last key, such as why it was refused.
@@ -34,6 +35,7 @@ pub fn App.has_areas(self) -> Bool { not @schedule.plan.areas.is_empty() }
 
 fn App.set_plan(edit self, take plan: Plan) {
   @area = min(@area, max(plan.areas.size - 1, 0))
+  @dip = min(@dip, plan.dips.size - 1)
   @schedule = Frozen.of(Schedule.new(plan))
   @warnings = Frozen.of(clashes.warnings(@schedule.value))
 }
@@ -69,7 +71,8 @@ pub fn App.undo(edit self) {
   @set_plan(earlier.into_owned())
 }
 
-pub fn App.move_cursor(edit self, down: Int) {
+pub fn App.move_cursor(edit self, down: Int = 0, right: Int = 0) {
+  if 0 <= @dip + right < @schedule.plan.dips.size { @dip += right }
   if 0 <= @area + down < @schedule.plan.areas.size { @area += down }
 }
 
@@ -86,6 +89,33 @@ pub fn App.remove_area(edit self) {
   if @change((edit plan) => plan.remove_area(area)) { @notice = "Removed {name}. Press u to undo." }
 }
 
+pub fn App.draw_here(edit self) {
+  (area, dip) = (@area, @dip)
+  _ = @change((edit plan) => plan.draw_before(area, dip))
+}
+
+pub fn App.varnish_here(edit self) {
+  (area, dip) = (@area, @dip)
+  _ = @change((edit plan) => plan.varnish_after(area, dip))
+}
+
+pub fn App.add_dip(edit self) {
+  dip = @dip
+  if @change((edit plan) => plan.add_dip_after(dip)) { @dip += 1 }
+}
+
+pub fn App.remove_dip(edit self) {
+  dip = @dip
+  if @change((edit plan) => plan.remove_dip(dip)) {
+    @notice = "Removed dip {dip + 1}. Press u to undo."
+  }
+}
+
+pub fn App.propose_length(edit self) {
+  dip = @dip
+  _ = @change((edit plan) => plan.set_dip(dip, :proposed))
+}
+
 pub fn App.ask(edit self, question: Question) {
   if question is :new_area and @schedule.plan.strip.patches.is_empty() { return @ask(:strip_times) }
 
@@ -94,6 +124,7 @@ pub fn App.ask(edit self, question: Question) {
     :strip_times => @schedule.plan.strip.as_typed()
     :new_area => ""
     :area_name => Text(@schedule.plan.areas[@area].name)
+    :dip_length => ""
   }
 }
 
@@ -103,11 +134,12 @@ pub fn App.cancel_question(edit self) { @question = none }
 pub fn App.submit_answer(edit self) {
   question = @question else return
   answer = @answer
-  area = @area
+  (area, dip) = (@area, @dip)
   is_accepted = @change((edit plan) => match question {
     :strip_times => plan.set_strip(Strip.parse(answer))
     :new_area => plan.add_area(answer)
     :area_name => plan.rename_area(area, answer)
+    :dip_length => plan.set_dip(dip, :fixed(times.parse(answer)))
   })
 
   if not is_accepted { return }

@@ -1,6 +1,7 @@
-// Draws the table of areas.
+// Draws the table, which has a row for each area and a column for each dip.
 import extra/tui { Frame, Style }
 import ./app { App }
+import ./plan { Area }
 import ./times { clock }
 
 const muted = Style { dim: true }
@@ -15,7 +16,8 @@ pub fn window(count: Int, room: Int, selected: Int) -> (Int, Int) {
 
 pub fn draw(edit frame: Frame, app: App) {
   (first, end) = window(app.schedule.plan.areas.size, frame.rows - header_rows, app.area)
-  _ = draw_areas(edit frame, app, first, end)
+  left = draw_areas(edit frame, app, first, end)
+  draw_dips(edit frame, app, left + 2, first, end)
 }
 
 // Returns the column after the last that it used.
@@ -59,4 +61,41 @@ fn draw_areas(edit frame: Frame, app: App, first: Int, end: Int) -> Int {
   }
 
   gets_column + time_width
+}
+
+fn draw_dips(edit frame: Frame, app: App, left: Int, first_area: Int, end_area: Int) {
+  plan = app.schedule.plan
+  count = plan.dips.size
+  longest = app.schedule.lengths.max() else 0
+  width = max(clock(longest).size + 1, "Dip {count}".size) + 1
+  (first, end) = window(count, (frame.columns - left - 1) / width, app.dip)
+  if first > 0 { frame.put(left - 1, 0, "‹", Style { bold: true }) }
+  if end < count {
+    frame.put(left + (end - first) * width, 0, "›", Style { bold: true })
+  }
+
+  for dip in first..end {
+    column = left + (dip - first) * width
+    mark = if plan.dips[dip] is :fixed(_) { "*" } else { "" }
+    frame.put(column, 0, "Dip {dip + 1}", Style { bold: dip == app.dip, dim: dip != app.dip })
+    frame.put(column, 1, clock(app.schedule.lengths[dip]) + mark, Style { bold: true })
+
+    for index in first_area..end_area {
+      area = plan.areas[index]
+      style = Style {
+        color: if area.is_open_in(dip) { :cyan } else { :usual },
+        reverse: index == app.area and dip == app.dip,
+      }
+
+      frame.put(column, header_rows + index - first_area, cell(area, dip, count, width), style)
+    }
+  }
+}
+
+// A bar runs through the dips in which the area is open, from D for drawn to V for varnished.
+fn cell(area: Area, dip: Int, dip_count: Int, width: Int) -> Text {
+  if not area.is_open_in(dip) { return "  ·".pad_end(width) }
+  start = if dip == area.first_dip { "D" } else { "━" }
+  end = if dip == area.last_dip and dip < dip_count - 1 { "V" } else { "━" }
+  "{start}{"━".repeat(width - 2)}{end}"
 }

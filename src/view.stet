@@ -1,6 +1,6 @@
 // What the screen shows, and what each key does.
 import extra/term_ui as ui
-import extra/tui { Style }
+import extra/tui { Run, Style }
 import ./app { App, Question }
 import ./grid
 
@@ -25,6 +25,8 @@ pub fn show(edit app: App) {
 fn planner(edit app: App) {
   if app.has_areas() {
     ui.canvas((edit frame) => grid.draw(edit frame, app))
+    ui.label(selected_steps(app), style: Style { dim: true })
+    dip_keys(edit app)
     area_keys(edit app)
   } else {
     ui.text("\nPress a to name an area of your picture, such as the sky.")
@@ -35,11 +37,56 @@ fn planner(edit app: App) {
   warnings(app)
   ui.label(if app.question is none { app.notice } else { "" }, style: Style { color: :cyan })
 
-  if ui.is_pressed(:char('a'), help: "add area") { app.ask(:new_area) }
-  if ui.is_pressed(:char('t'), help: "test strip") { app.ask(:strip_times) }
-  if ui.is_pressed(:char('u'), help: "undo") { app.undo() }
-  if ui.is_pressed(:char('q'), help: "quit") { ui.quit() }
-  ui.key_help()
+  if ui.is_pressed(:char('a')) { app.ask(:new_area) }
+  if ui.is_pressed(:char('t')) { app.ask(:strip_times) }
+  if ui.is_pressed(:char('u')) { app.undo() }
+  if ui.is_pressed(:char('q')) { ui.quit() }
+  key_line("Area", [
+    ("a", "add"),
+    ("1-9 + -", "tone"),
+    ("r", "rename"),
+    ("x", "remove"),
+    ("arrows", "move the cursor"),
+  ])
+  key_line("Dip", [
+    ("n", "new"),
+    ("d", "draw before"),
+    ("v", "varnish after"),
+    ("f", "fix time*"),
+    ("p", "propose"),
+    ("X", "remove"),
+  ])
+  key_line("Plan", [("t", "test strip"), ("u", "undo"), ("q", "quit")])
+}
+
+fn key_line(title: Str, keys: [(Str, Str)]) {
+  muted = Style { dim: true }
+  var runs: List<Run> = [Run { text: title.pad_end(4), style: muted }]
+  for (key, action) in keys {
+    runs.push(Run { text: "  {key} ", style: Style { bold: true } })
+    runs.push(Run { text: action, style: muted })
+  }
+
+  ui.styled_text(runs, wraps: false)
+}
+
+// The selected row of the table, in words.
+fn selected_steps(app: App) -> Text {
+  area = app.schedule.plan.areas[app.area]
+  is_left_open = area.last_dip == app.schedule.plan.dips.size - 1
+  ending = if is_left_open { "leave it open" } else { "varnish it after dip {area.last_dip + 1}" }
+  "{area.name}: draw it before dip {area.first_dip + 1}, and {ending}."
+}
+
+fn dip_keys(edit app: App) {
+  if ui.is_pressed(:left) { app.move_cursor(right: -1) }
+  if ui.is_pressed(:right) { app.move_cursor(right: 1) }
+  if ui.is_pressed(:char('d')) { app.draw_here() }
+  if ui.is_pressed(:char('v')) { app.varnish_here() }
+  if ui.is_pressed(:char('n')) { app.add_dip() }
+  if ui.is_pressed(:char('X')) { app.remove_dip() }
+  if ui.is_pressed(:char('f')) { app.ask(:dip_length) }
+  if ui.is_pressed(:char('p')) { app.propose_length() }
 }
 
 fn area_keys(edit app: App) {
@@ -49,10 +96,10 @@ fn area_keys(edit app: App) {
     if ui.is_pressed(:char(digit)) { app.set_tone(tone) }
   }
 
-  if ui.is_pressed(:char('+'), help: "darker") { app.shift_tone(1) }
-  if ui.is_pressed(:char('-'), help: "lighter") { app.shift_tone(-1) }
-  if ui.is_pressed(:char('r'), help: "rename") { app.ask(:area_name) }
-  if ui.is_pressed(:char('x'), help: "remove area") { app.remove_area() }
+  if ui.is_pressed(:char('+')) { app.shift_tone(1) }
+  if ui.is_pressed(:char('-')) { app.shift_tone(-1) }
+  if ui.is_pressed(:char('r')) { app.ask(:area_name) }
+  if ui.is_pressed(:char('x')) { app.remove_area() }
 }
 
 fn warnings(app: App) {
@@ -69,6 +116,7 @@ table wording(question: Question) -> (Str, Str) {
   :strip_times => ("Your test strip", "How long was each patch in the bath, in all? Start with the lightest, as in: 30s 1m 2m 4:30")
   :new_area    => ("New area", "What's this part of the picture called?")
   :area_name   => ("Rename the area", "What's this part of the picture called?")
+  :dip_length  => ("Fix this dip's length", "How long, as in 1:30, 90s or 4m? The other dips will make up for it if they can.")
 }
 
 fn question_dialog(edit app: App, question: Question) {

@@ -1,7 +1,10 @@
 import ./plan { Plan }
-import ./samples { harbor }
+import ./samples { harbor, plan_of }
 
 const down = "\x1b[B"
+const up = "\x1b[A"
+const left = "\x1b[D"
+const right = "\x1b[C"
 const escape = "\x1b"
 const erase_line = "\x15"
 
@@ -57,4 +60,53 @@ test "an area is renamed and removed, and both are undone" {
 test "two areas in the wrong order are both named" {
   var desk = Desk.new(Plan.new())
   expect shows(desk.press("1m 4m\raSky\raBoat\r2"), "! Boat should be darker than Sky")
+}
+
+test "varnishing the lighter area early mends a clash, with lengths to suit" {
+  var desk = Desk.new(plan_of("1m 4m", 1, [("Sky", 1, 1, 1), ("Boat", 2, 1, 1)]))
+  screen = desk.press("n{left}v")
+  expect shows(screen, "Gets 1:00 3:00 > Sky 1 1:00 1:00 D━━━━V · Boat 2 4:00 4:00 D━━━━━━━━━━━")
+  expect shows(screen, "Sky: draw it before dip 1, and varnish it after dip 1.")
+  expect not shows(screen, "should be darker")
+}
+
+test "drawing the lighter area late mends it too" {
+  var desk = Desk.new(plan_of("1m 4m", 1, [("Sky", 1, 1, 1), ("Boat", 2, 1, 1)]))
+  screen = desk.press("nd")
+  expect shows(screen, "Gets 3:00 1:00 > Sky 1 1:00 1:00 · D━━━━━ Boat")
+  expect shows(screen, "Sky: draw it before dip 2, and leave it open.")
+}
+
+test "a length is fixed, and then proposed again" {
+  var desk = Desk.new(harbor())
+  expect shows(desk.press("f45s\r"), "0:45* 1:15 2:00 > Sky 1 0:30 0:45")
+  expect shows(desk.press("p"), "0:30 1:30 2:00 > Sky 1 0:30 0:30")
+}
+
+test "a dip is removed, unless an area depends on it" {
+  var desk = Desk.new(harbor())
+  expect shows(desk.press("X"), "This is the only dip that bites Sky.")
+  screen = desk.press("{right}X")
+  expect shows(screen, "Removed dip 2.") and not shows(screen, "Dip 3")
+}
+
+test "a table that's too large for the screen follows the cursor" {
+  var desk = Desk.new(harbor())
+  for number in 1..=30 { _ = desk.press("aWave {number}\rn") }
+  screen = desk.press("")
+  expect shows(screen, "> Wave 30") and shows(screen, "Dip 31") and shows(screen, "34 of 34")
+  expect shows(desk.press(up.repeat(40) + left.repeat(40)), "Dip 1 Dip 2")
+  expect shows(desk.press(""), "> Sky")
+}
+
+test "no keys break the screen, at any size" (choices: List<u8>, columns: u8, rows: u8) {
+  var desk = Desk { app: App.new(harbor()), session: ui.Session.new((columns, rows / 4)) }
+  _ = desk.press("")
+  for choice in choices.first_items(60) {
+    events = desk.session.active_events()
+    desk.session.send_event(events[choice % events.size])
+    _ = desk.press(if desk.app.question is :dip_length { "{choice}s\r" } else { "" })
+    expect desk.app.dip < desk.app.schedule.plan.dips.size
+    expect desk.app.area < desk.app.schedule.plan.areas.size or not desk.app.has_areas()
+  }
 }

@@ -3,8 +3,12 @@ import extra/term_ui as ui
 import extra/tui { Run, Style }
 import ./app { App, Question }
 import ./grid
+import ./swatches
 
-const max_warnings_shown = 2
+const warning_rows = 3
+
+// A screen with this many rows has room for larger swatches.
+const tall_screen = 30
 
 // This runs again after every key or timer, so change the state only inside a handler.
 pub fn show(edit app: App) {
@@ -16,13 +20,19 @@ pub fn show(edit app: App) {
 
   ui.column(height: :fill, padding: (1, 0), () => {
     ui.label("Acid Bath Planner", style: Style { bold: true })
-    planner(edit app)
+    ui.with_size((_, rows) => planner(edit app, rows))
   })
 
   if app.question is some(question) { question_dialog(edit app, question) }
 }
 
-fn planner(edit app: App) {
+fn planner(edit app: App, rows: Size) {
+  swatch_rows = if rows >= tall_screen { 2 } else { 1 }
+  ui.canvas(
+    height: :fixed(swatches.height(swatch_rows)),
+    (edit frame) => swatches.draw(edit frame, app, swatch_rows),
+  )
+
   if app.has_areas() {
     ui.canvas((edit frame) => grid.draw(edit frame, app))
     ui.label(selected_steps(app), style: Style { dim: true })
@@ -33,7 +43,6 @@ fn planner(edit app: App) {
     ui.spacer()
   }
 
-  ui.separator()
   warnings(app)
   ui.label(if app.question is none { app.notice } else { "" }, style: Style { color: :cyan })
 
@@ -102,14 +111,22 @@ fn area_keys(edit app: App) {
   if ui.is_pressed(:char('x')) { app.remove_area() }
 }
 
+// These get a fixed number of rows, so that many of them can't crowd out the table.
 fn warnings(app: App) {
-  style = Style { color: :red, bold: true }
-  for warning in app.warnings.first_items(max_warnings_shown) {
-    ui.text("! {warning}", style: style)
-  }
+  ui.row(gap: 1, () => {
+    if not app.warnings.is_empty() {
+      ui.label(app.warnings.size.with_noun("warning", "warnings"), style: Style {
+        color: :red,
+        bold: true,
+      })
+    }
 
-  hidden = app.warnings.size - max_warnings_shown
-  if hidden > 0 { ui.label("! And {hidden} more.", style: style) }
+    ui.column(width: :fill, () => ui.separator())
+  })
+
+  ui.column(height: :fixed(warning_rows), style: Style { color: :red }, () => {
+    for warning in app.warnings.first_items(warning_rows) { ui.text("! {warning}") }
+  })
 }
 
 table wording(question: Question) -> (Str, Str) {

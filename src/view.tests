@@ -110,3 +110,12 @@ test "no keys break the screen, at any size" (choices: List<u8>, columns: u8, ro
     expect desk.app.area < desk.app.schedule.plan.areas.size or not desk.app.has_areas()
   }
 }
+
+test "a swatch changes as its area is moved, until it matches its target" {
+  var desk = Desk.new(plan_of("1m 2m 3m 4m", 1, [("Sky", 1, 1, 1), ("Boat", 4, 1, 1)]))
+  (pale, middle, dark) = ("░".repeat(13), "▒".repeat(13), "█".repeat(13))
+  screen = desk.press("")
+  expect shows(screen, "Strip ░░░1=1:00 ▒▒▒2=2:00 ▓▓▓3=3:00 ███4=4:00")
+  expect shows(screen, "Target {pale} {dark} Gets {middle} {middle} Sky Boat")
+  expect shows(desk.press("nd"), "Target {pale} {dark} Gets {pale} {dark} Sky Boat")
+}

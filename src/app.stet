@@ -19,6 +19,8 @@ pub type App {
   pub answer: Text = "",
   // What came of the last key, such as why it was refused.
   pub notice: Text = "",
+  // Why the plan couldn't be saved, for as long as that lasts.
+  pub save_problem: Text = "",
 }
 
 // A plan can't have areas until it has a strip, so a new one starts by asking for that.

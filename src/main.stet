@@ -1,29 +1,50 @@
-// acid-bath
+// acid-bath FOLDER
 //
-// Plans the dips for an etching plate, on a full screen.
+// Plans the dips for an etching plate, on a full screen. The plan is saved in FOLDER as it changes.
 import cli
 import io
 import screen_io { ScreenIo }
 import terminal
 import extra/term_ui as ui
 import ./app { App }
+import ./folder
 import ./plan { Plan }
 import ./view
 
-// Plans the dips for an etching plate.
-data Options is cli.Cli {}
+// Plans the dips for an etching plate, and keeps the plan in FOLDER.
+data Options { folder: cli.File }
+
+Options is cli.Cli { folder as "FOLDER" }
 
 // How long the program has to finish after a signal such as SIGTERM.
 const time_to_stop = 5s
+const save_interval = 200ms
+
+type State { app: App, on_disk: Frozen<Plan> }
+
+fn State.has_changes(self) -> Bool { @app.schedule.plan != @on_disk.value }
+
+fn State.save(edit self, path: Path) {
+  folder.save_plan(path, @app.schedule.plan)
+  @on_disk = Frozen.of(@app.schedule.plan)
+}
+
+// A save that fails is shown, and tried again until it works.
+fn State.autosave(edit self, path: Path) {
+  if not @has_changes() { return @app.save_problem.clear() }
+  if ui.every("save", save_interval) {
+    @save(path) catch e { @app.save_problem = "Your plan isn't saved: {e}" }
+  }
+}
 
 // Takes over the terminal, runs the view until it ends, and then puts the terminal back.
-fn run_on_screen(edit app: App) -> ui.Ending {
+fn run_on_screen(edit state: State, path: Path) -> ui.Ending {
   (ending, received) = terminal.full_screen(time_to_stop, screen => with ScreenIo = screen.io() {
-    ui.run(
-      edit app,
-      ui.Options { uses_mouse: false },
-      (edit draft, edit provider) => with ui.View = edit provider { view.show(edit draft) },
-    )
+    options = ui.Options { uses_mouse: false }
+    ui.run(edit state, options, (edit draft, edit provider) => with ui.View = edit provider {
+      draft.autosave(path)  // This comes first, so that the frame shows how it went.
+      view.show(edit draft.app)
+    })
   })
 
   // If a signal stopped the program, it exits by that signal once main has returned.
@@ -31,16 +52,28 @@ fn run_on_screen(edit app: App) -> ui.Ending {
   ending
 }
 
-fn main() -> u8 {
-  _ = cli.read<Options>("acid-bath") catch e { return cli.report(e) }
-  var app = App.new(Plan.new())
-  ending = run_on_screen(edit app) catch e {
-    return io.report(1, "acid-bath: can't use the terminal: {e}")
-  }
-
-  // Save the user's work however it ended, but act on what they chose only after a quit.
-  match ending {
+fn edit_plan(path: Path) -> u8 {
+  _lock = folder.lock(path)
+  loaded = folder.load_plan(path)
+  var state = State { app: App.new(loaded), on_disk: Frozen.of(loaded) }
+  exit_code: u8 = match run_on_screen(edit state, path) {
     :quit => 0
     :interrupted => 130  // as a shell reports Ctrl-C
+  } catch e {
+    io.report(1, "acid-bath: can't use the terminal: {e}")
   }
+
+  if state.has_changes() {
+    state.save(path) catch e {
+      Console.print(state.app.schedule.plan.to_json())
+      return io.report(1, "acid-bath: can't save the plan, so it's printed above: {e}")
+    }
+  }
+
+  exit_code
+}
+
+fn main() -> u8 {
+  options = cli.read<Options>("acid-bath") catch e { return cli.report(e) }
+  edit_plan(options.folder.path()) catch e { io.report(1, "acid-bath: {e.message}") }
 }

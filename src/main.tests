@@ -1,38 +1,120 @@
-// These tests run the real main on a fake terminal. Time is simulated, so waiting takes no time.
-import sockets { FakeSignals }
-import system { FakeEnv, FakeLog, FakeStdin, FakeStdout }
-import unix { FakeTerminal }
+// These tests run the real main on a simulated machine, where waiting takes no time.
+import extra/tui
+import server/scenarios {
+  CommandResult, HostProcess, becomes_true, power_loss, read_file, run_command, set_disk_fault,
+  start_command, wait, write_file,
+}
+import ./samples { harbor }
 
-with Env = FakeEnv.new(),
-  Log = FakeLog.new(),
-  Signals = FakeSignals.new(),
-  Stdin = FakeStdin { input: [], stays_open: true },
-  Stdout, Console = FakeStdout.new(),
-  Terminal = FakeTerminal.new()
-
-test "q quits, and the terminal is put back" {
-  // If the q were lost, the program would rightly keep running.
-  run_as_written()
-  Stdin.after(1s, "1m\r")
-  Stdin.after(2s, "q")
-  expect main() == 0 and Terminal.mode is :normal
-  expect Stdout.out.contains("Acid Bath Planner")
+fn screen(app: HostProcess) -> Text {
+  var pane = tui.Pane.new(80, 24, 0)
+  _ = pane.push(app.terminal_output().bytes)
+  pane.frame(0).text()
 }
 
-test "Ctrl-C isn't a success" {
-  run_as_written()
-  Stdin.after(1s, "\x03")
-  expect main() == 130
+// Types the keys, and waits for the screen to show the text.
+fn press(app: HostProcess, keys: Str, expected: Str) {
+  app.type_text(keys)
+  expect becomes_true(2s, () => screen(app).contains(expected))
 }
 
-test "the terminal is put back after SIGTERM" {
-  run_as_written()  // If the signal were lost, the program would rightly keep running.
-  Signals.after(1s, :term)
-  _ = main()
-  expect Terminal.mode is :normal and Signals.exit_signal == :term
+fn open_planner(expected: Str) -> HostProcess {
+  app = start_command("plate", has_terminal: true)
+  expect becomes_true(2s, () => screen(app).contains(expected))
+  app
 }
 
-test "it says so if there's no terminal" {
-  Terminal.attached = false
-  expect main() == 1 and Log.lines.any(line => line.contains("can't use the terminal"))
+fn open_harbor() -> HostProcess {
+  write_file("plate/plan.json", harbor().to_json())
+  open_planner("> Sky")
+}
+
+fn saved_names() -> List<Text> {
+  contents = read_file("plate/plan.json") else return []
+  Plan.from_json(contents).areas.map(area => Text(area.name))
+}
+
+test "a new plan is saved at once on quitting, and opens again" with scenarios {
+  scenarios.run(main, autostart: false, () => {
+    app = open_planner("Your test strip")
+    app.type_text("1m 2m\raSky\r2q")
+    expect app.wait_for_exit(2s) == 0
+    _ = open_planner("> Sky       2   2:00   2:00")
+  })
+}
+
+test "Ctrl-C and signals keep the last change" with scenarios {
+  scenarios.run(main, autostart: false, () => {
+    app = open_harbor()
+    press(app, "x", "Removed Sky")
+    match each(0, 1, 2) {
+      0 => app.type_text("\x03")
+      1 => app.signal(:term)
+      else => app.signal(:hup)
+    }
+
+    expect app.wait_for_exit(6s) is some(code) and code != 0
+    expect saved_names() == ["Sea", "Boat", "Mast"]
+  })
+}
+
+test "a change survives a power cut a second later" with scenarios {
+  scenarios.run(main, autostart: false, () => {
+    app = open_planner("Your test strip")
+    press(app, "1m\raSky\r", "> Sky")
+    wait(1s)
+    power_loss()
+    expect saved_names() == ["Sky"]
+  })
+}
+
+test "a second window on the same plan is turned away" with scenarios {
+  scenarios.run(main, autostart: false, () => {
+    first = open_harbor()
+    second = start_command("plate", has_terminal: true)
+    second.type_text("xxq")
+    press(first, "x", "Removed Sky")
+    expect second.wait_for_exit(2s) == 1
+
+    first.type_text("q")
+    expect first.wait_for_exit(2s) == 0 and saved_names() == ["Sea", "Boat", "Mast"]
+  })
+}
+
+test "a file that isn't a plan is left alone" with scenarios {
+  scenarios.run(main, autostart: false, () => {
+    contents = each("", "shopping list", `{"title":"another program's"}`)
+    write_file("plate/plan.json", contents)
+    result = run_command("plate")
+    expect result.exit_code == 1 and result.stderr.contains("doesn't hold a valid plan")
+    expect read_file("plate/plan.json") == contents
+  })
+}
+
+test "a failed save is shown, and tried again" with scenarios {
+  scenarios.run(main, autostart: false, () => {
+    app = open_harbor()
+    set_disk_fault(:full)
+    press(app, "x", "Your plan isn't saved")
+    set_disk_fault(:ok)
+    expect becomes_true(2s, () => not screen(app).contains("isn't saved"))
+    expect saved_names() == ["Sea", "Boat", "Mast"]
+  })
+}
+
+test "a plan that can't be saved is printed at the end" with scenarios {
+  scenarios.run(main, autostart: false, () => {
+    app = open_harbor()
+    set_disk_fault(:full)
+    app.type_text("aGulls\rq")
+    expect app.wait_for_exit(2s) == 1 and app.terminal_output().contains(`"name": "Gulls"`)
+    expect saved_names() == ["Sky", "Sea", "Boat", "Mast"]
+  })
+}
+
+test "it says so if there's no terminal" with scenarios {
+  scenarios.run(main, autostart: false, () => {
+    result = run_command("plate")
+    expect result.exit_code == 1 and result.stderr.contains("can't use the terminal")
+  })
 }

@@ -1,4 +1,5 @@
 // What she decides: the areas of the picture, their tones, and the order of the work.
+import json { Json }
 import unicode
 import ./strip { Strip }
 import ./times { Seconds }
@@ -28,6 +29,8 @@ pub type Plan {
     area.tone < @strip.patches.size and area.first_dip <= area.last_dip < @dips.size
   }
 
+Plan is Json { is_saved = true }
+
 pub type Refusal =
   | bad_name
   | name_taken(Text)
@@ -50,6 +53,19 @@ pub fn Refusal.message(self) -> Text {
 }
 
 pub fn Plan.new() -> Plan { Plan {} }
+
+pub fn Plan.to_json(self) -> Text { json.pretty(json.encode(self)) + "\n" }
+
+// Decoding checks the claims above, which leaves only the names.
+pub fn Plan.from_json(contents: [u8]) -> Plan {
+  plan = json.decode_saved<Plan>(contents)
+  var keys = Set<Text>()
+  for area in plan.areas {
+    if not keys.add(unicode.name_key(area.name)) { fail Refusal.name_taken(area.name) }
+  }
+
+  plan
+}
 
 // The time that would give this area its tone.
 pub fn Plan.target(self, area: Size) -> strip.PatchTime { @strip.patches[@areas[area].tone] }

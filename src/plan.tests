@@ -70,3 +70,29 @@ test "a dip stays if nothing else bites an area" {
   plan.remove_dip(2)
   expect plan.spans() == [(1, 1), (1, 2), (1, 2)]
 }
+
+test "a plan reads back as it was saved" {
+  var plan = harbor()
+  plan.add_area(`Café "Nord"`)
+  plan.set_dip(1, :fixed(45))
+  expect Plan.from_json(plan.to_json()) == plan
+}
+
+test "a file that was edited into nonsense is refused" {
+  saved = `{"strip":{"patches":[30,60]},"dips":["proposed",{"fixed":5}],"areas":[`
+    + `{"name":"Sky","tone":0,"first_dip":1,"last_dip":1},`
+    + `{"name":"Sea","tone":1,"first_dip":0,"last_dip":1}]}`
+  expect Plan.from_json(saved).areas.size == 2
+  expect Plan.from_json(saved.replace("Sea", "SKY")) fails Refusal.name_taken("SKY")
+
+  (good, bad) = each(
+    ("30,60", "60,30"),
+    ("30,60", "0,60"),
+    (`"fixed":5`, `"fixed":-5`),
+    (`"tone":1`, `"tone":2`),
+    (`"last_dip":1`, `"last_dip":2`),
+    (`"last_dip":1`, `"last_dip":0`),
+    ("Sea", " "),
+  )
+  expect Plan.from_json(saved.replace(good, bad)) fails json.Error { .. }
+}

@@ -19,11 +19,19 @@ pub fn show(edit app: App) {
   })
 
   ui.column(height: :fill, padding: (1, 0), () => {
-    ui.label("Acid Bath Planner", style: Style { bold: true })
+    title_line(app)
     ui.with_size((_, rows) => planner(edit app, rows))
   })
 
   if app.question is some(question) { question_dialog(edit app, question) }
+}
+
+fn title_line(app: App) {
+  if app.save_problem.is_empty() {
+    ui.label("Acid Bath Planner", style: Style { bold: true })
+  } else {
+    ui.label(app.save_problem, style: Style { color: :red, bold: true, reverse: true })
+  }
 }
 
 fn planner(edit app: App, rows: Size) {

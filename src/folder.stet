@@ -1,0 +1,39 @@
+// The folder that holds one plate's files.
+import io
+import json
+import ./plan { Plan, Refusal }
+
+pub type CannotOpen { pub message: LogLine }
+
+// Makes the folder if it's new, and keeps other runs out until the result is dropped. Otherwise
+// each would save over the other's work.
+pub fn lock(folder: Path) -> io.Lock {
+  {
+    io.make_folders(folder)
+    io.lock("{folder}/", 0s)
+  } catch e {
+    if e.reason is :busy {
+      fail CannotOpen { message: "that plan is open in another window" }
+    }
+
+    fail CannotOpen { message: "can't use the folder: {e}" }
+  }
+}
+
+pub fn load_plan(folder: Path) -> Plan {
+  contents = io.read("{folder}/plan.json") catch e {
+    if e.reason is :missing { return Plan.new() }
+    fail CannotOpen { message: "can't read the plan: {e}" }
+  }
+
+  Plan.from_json(contents) catch e {
+    reason: LogLine = match e {
+      json.Error(problem) => "{problem}"
+      Refusal(refusal) => "{refusal.message()}"
+    }
+
+    fail CannotOpen { message: "plan.json doesn't hold a valid plan: {reason}" }
+  }
+}
+
+pub fn save_plan(folder: Path, plan: Plan) { io.save("{folder}/plan.json", plan.to_json()) }

@@ -1,4 +1,5 @@
 // The state of the interface, and what she can do to it. Nothing here knows about the screen.
+import ./checklist
 import ./clashes
 import ./plan { Plan, Refusal }
 import ./schedule { Schedule }
@@ -11,6 +12,10 @@ pub type Question = strip_times | new_area | area_name | dip_length
 pub type App {
   pub readonly schedule: Frozen<Schedule>,
   pub readonly warnings: Frozen<List<Text>>,
+  pub readonly checklist: Frozen<Text>,
+  // What the checklist's file holds, if there is one.
+  pub saved_checklist: Frozen<List<u8>>? = none,
+  pub is_showing_checklist: Bool = false,
   past: List<Frozen<Plan>> = [],
   // The cursor's row and column. The row is 0 if there are no areas.
   pub readonly area: Size = 0,
@@ -29,17 +34,24 @@ pub fn App.new(take plan: Plan) -> App {
   App {
     schedule,
     warnings: Frozen.of(clashes.warnings(schedule.value)),
+    checklist: Frozen.of(checklist.text(schedule.value)),
     question: if schedule.plan.strip.patches.is_empty() { :strip_times } else { none },
   }
 }
 
 pub fn App.has_areas(self) -> Bool { not @schedule.plan.areas.is_empty() }
 
+// Following a checklist that no longer matches the plan would ruin the plate.
+pub fn App.is_checklist_stale(self) -> Bool {
+  @saved_checklist is some(saved) and saved.value[..] != @checklist.value.bytes
+}
+
 fn App.set_plan(edit self, take plan: Plan) {
   @area = min(@area, max(plan.areas.size - 1, 0))
   @dip = min(@dip, plan.dips.size - 1)
   @schedule = Frozen.of(Schedule.new(plan))
   @warnings = Frozen.of(clashes.warnings(@schedule.value))
+  @checklist = Frozen.of(checklist.text(@schedule.value))
 }
 
 // Every edit goes through here. If it's refused, the plan stays as it was and the notice says why.

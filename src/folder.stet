@@ -37,3 +37,12 @@ pub fn load_plan(folder: Path) -> Plan {
 }
 
 pub fn save_plan(folder: Path, plan: Plan) { io.save("{folder}/plan.json", plan.to_json()) }
+
+pub fn load_checklist(folder: Path) -> List<u8>? {
+  io.read("{folder}/checklist.txt") catch e {
+    if e.reason is :missing { return none }
+    fail CannotOpen { message: "can't read the checklist: {e}" }
+  }
+}
+
+pub fn save_checklist(folder: Path, text: Str) { io.save("{folder}/checklist.txt", text) }

@@ -11,7 +11,7 @@ import ./folder
 import ./plan { Plan }
 import ./view
 
-// Plans the dips for an etching plate, and keeps the plan in FOLDER.
+// Plans the dips for an etching plate, and keeps the plan and its checklist in FOLDER.
 data Options { folder: cli.File }
 
 Options is cli.Cli { folder as "FOLDER" }
@@ -43,7 +43,7 @@ fn run_on_screen(edit state: State, path: Path) -> ui.Ending {
     options = ui.Options { uses_mouse: false }
     ui.run(edit state, options, (edit draft, edit provider) => with ui.View = edit provider {
       draft.autosave(path)  // This comes first, so that the frame shows how it went.
-      view.show(edit draft.app)
+      view.show(edit draft.app, text => folder.save_checklist(path, text))
     })
   })
 
@@ -56,6 +56,7 @@ fn edit_plan(path: Path) -> u8 {
   _lock = folder.lock(path)
   loaded = folder.load_plan(path)
   var state = State { app: App.new(loaded), on_disk: Frozen.of(loaded) }
+  state.app.saved_checklist = folder.load_checklist(path).map(saved => Frozen.of(saved))
   exit_code: u8 = match run_on_screen(edit state, path) {
     :quit => 0
     :interrupted => 130  // as a shell reports Ctrl-C
@@ -68,6 +69,10 @@ fn edit_plan(path: Path) -> u8 {
       Console.print(state.app.schedule.plan.to_json())
       return io.report(1, "acid-bath: can't save the plan, so it's printed above: {e}")
     }
+  }
+
+  if state.app.is_checklist_stale() {
+    io.print_error("acid-bath: checklist.txt doesn't match the plan. Run this again and press s.")
   }
 
   exit_code

@@ -4,7 +4,9 @@ import server/scenarios {
   CommandResult, HostProcess, becomes_true, power_loss, read_file, run_command, set_disk_fault,
   start_command, wait, write_file,
 }
+import ./checklist
 import ./samples { harbor }
+import ./schedule { Schedule }
 
 fn screen(app: HostProcess) -> Text {
   var pane = tui.Pane.new(80, 24, 0)
@@ -116,5 +118,30 @@ test "it says so if there's no terminal" with scenarios {
   scenarios.run(main, autostart: false, () => {
     result = run_command("plate")
     expect result.exit_code == 1 and result.stderr.contains("can't use the terminal")
+  })
+}
+
+test "s saves the checklist, and a later run knows when it's out of date" with scenarios {
+  scenarios.run(main, autostart: false, () => {
+    first = open_harbor()
+    first.type_text("sq")
+    expect first.wait_for_exit(2s) == 0 and not first.terminal_output().contains("doesn't match")
+    expect read_file("plate/checklist.txt") == checklist.text(Schedule.new(harbor()))
+
+    second = open_planner("> Sky")
+    expect not screen(second).contains("out of date")
+    press(second, "2", "out of date")
+    press(second, "q", "checklist.txt doesn't match the plan")
+  })
+}
+
+test "a checklist that can't be saved isn't reported as saved" with scenarios {
+  scenarios.run(main, autostart: false, () => {
+    write_file("plate/checklist.txt", "an older checklist")
+    app = open_harbor()
+    set_disk_fault(:full)
+    press(app, "s", "The checklist isn't saved")
+    expect screen(app).contains("out of date")
+    expect read_file("plate/checklist.txt") == "an older checklist"
   })
 }

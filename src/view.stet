@@ -1,4 +1,5 @@
 // What the screen shows, and what each key does.
+import io
 import extra/term_ui as ui
 import extra/tui { Run, Style }
 import ./app { App, Question }
@@ -11,7 +12,7 @@ const warning_rows = 3
 const tall_screen = 30
 
 // This runs again after every key or timer, so change the state only inside a handler.
-pub fn show(edit app: App) {
+pub fn show(edit app: App, save_checklist: fn(Str) fails io.Error) {
   // A notice lasts until the next key, which then goes on to its own handler.
   ui.intercept_keys(_ => {
     app.notice.clear()
@@ -20,18 +21,39 @@ pub fn show(edit app: App) {
 
   ui.column(height: :fill, padding: (1, 0), () => {
     title_line(app)
-    ui.with_size((_, rows) => planner(edit app, rows))
+    if app.is_showing_checklist {
+      checklist_page(edit app)
+    } else {
+      ui.with_size((_, rows) => planner(edit app, rows))
+    }
   })
+
+  if ui.is_pressed(:char('q')) { ui.quit() }
+  if ui.is_pressed(:char('s')) {
+    {
+      save_checklist(app.checklist.value)
+      app.saved_checklist = Frozen.of(copy app.checklist.value.bytes)
+      app.notice = "Saved checklist.txt in the plan's folder."
+    } catch e {
+      app.notice = "The checklist isn't saved: {e}"
+    }
+  }
 
   if app.question is some(question) { question_dialog(edit app, question) }
 }
 
 fn title_line(app: App) {
-  if app.save_problem.is_empty() {
-    ui.label("Acid Bath Planner", style: Style { bold: true })
-  } else {
-    ui.label(app.save_problem, style: Style { color: :red, bold: true, reverse: true })
+  if not app.save_problem.is_empty() {
+    return ui.label(app.save_problem, style: Style { color: :red, bold: true, reverse: true })
   }
+
+  ui.row(() => {
+    ui.label("Acid Bath Planner", style: Style { bold: true })
+    ui.spacer()
+    if app.is_checklist_stale() {
+      ui.label("The saved checklist is out of date", style: Style { color: :yellow })
+    }
+  })
 }
 
 fn planner(edit app: App, rows: Size) {
@@ -52,12 +74,12 @@ fn planner(edit app: App, rows: Size) {
   }
 
   warnings(app)
-  ui.label(if app.question is none { app.notice } else { "" }, style: Style { color: :cyan })
+  notice_line(app)
 
   if ui.is_pressed(:char('a')) { app.ask(:new_area) }
   if ui.is_pressed(:char('t')) { app.ask(:strip_times) }
   if ui.is_pressed(:char('u')) { app.undo() }
-  if ui.is_pressed(:char('q')) { ui.quit() }
+  if ui.is_pressed(:char('c')) { app.is_showing_checklist = true }
   key_line("Area", [
     ("a", "add"),
     ("1-9 + -", "tone"),
@@ -73,7 +95,28 @@ fn planner(edit app: App, rows: Size) {
     ("p", "propose"),
     ("X", "remove"),
   ])
-  key_line("Plan", [("t", "test strip"), ("u", "undo"), ("q", "quit")])
+  key_line("Plan", [
+    ("t", "test strip"),
+    ("c", "checklist"),
+    ("s", "save checklist"),
+    ("u", "undo"),
+    ("q", "quit"),
+  ])
+}
+
+fn checklist_page(edit app: App) {
+  lines = app.checklist.value.lines()
+  ui.separator()
+  ui.scroll_list("checklist", lines.size, index => ui.text(lines[index]))
+  ui.separator()
+  notice_line(app)
+  if ui.is_pressed(:char('c')) or ui.is_pressed(:escape) { app.is_showing_checklist = false }
+  key_line("Keys", [("arrows", "scroll"), ("s", "save checklist"), ("c", "back"), ("q", "quit")])
+}
+
+// While a question is open, its dialog shows the notice.
+fn notice_line(app: App) {
+  ui.label(if app.question is none { app.notice } else { "" }, style: Style { color: :cyan })
 }
 
 fn key_line(title: Str, keys: [(Str, Str)]) {
@@ -129,6 +172,7 @@ fn warnings(app: App) {
       })
     }
 
+    if app.warnings.size > 1 { ui.label("(c lists them all)", style: Style { dim: true }) }
     ui.column(width: :fill, () => ui.separator())
   })
 

@@ -18,7 +18,11 @@ fn Desk.new(take plan: Plan) -> Desk {
 // Returns the text on the screen after these keys.
 fn Desk.press(edit self, keys: Str) -> Text {
   @session.send_keys(keys)
-  @session.render((edit provider) => with ui.View = edit provider { show(edit @app) }).text()
+  @session
+    .render((edit provider) => with ui.View = edit provider {
+      show(edit @app, _ => {})
+    })
+    .text()
 }
 
 // Whether the screen has these words, however far apart they're spaced.
@@ -118,4 +122,27 @@ test "a swatch changes as its area is moved, until it matches its target" {
   expect shows(screen, "Strip ░░░1=1:00 ▒▒▒2=2:00 ▓▓▓3=3:00 ███4=4:00")
   expect shows(screen, "Target {pale} {dark} Gets {middle} {middle} Sky Boat")
   expect shows(desk.press("nd"), "Target {pale} {dark} Gets {pale} {dark} Sky Boat")
+}
+
+test "the checklist page has every warning, and scrolls to the end" {
+  areas: List<(Str, Int, Int, Int)> = [
+    ("A", 1, 1, 1),
+    ("B", 2, 1, 1),
+    ("C", 3, 1, 1),
+    ("D", 4, 1, 1),
+    ("E", 5, 1, 1),
+  ]
+  var desk = Desk.new(plan_of("1m 2m 3m 4m 5m", 1, areas))
+  expect shows(desk.press(""), "4 warnings (c lists them all)")
+  expect shows(desk.press("c"), "! E should be darker than A, B, C and D")
+  expect shows(desk.press(down.repeat(30)), "E 5 5 min")
+  expect shows(desk.press("x" + each("c", escape)), "> A")
+}
+
+test "a saved checklist is marked when the plan moves on" {
+  var desk = Desk.new(harbor())
+  expect not shows(desk.press("2"), "out of date")
+  expect shows(desk.press("s"), "Saved checklist.txt")
+  expect shows(desk.press("1"), "The saved checklist is out of date")
+  expect not shows(desk.press(each("s", "u")), "out of date")
 }

@@ -8,8 +8,12 @@ import ./swatches
 
 const warning_rows = 3
 
-// A screen with this many rows has room for larger swatches.
-const tall_screen = 30
+// How tall a swatch is on a screen with this many rows. On a short one, the table needs the room.
+table swatch_rows_for(rows: Size) -> Size {
+  0..=17  => 0
+  18..=29 => 1
+  else    => 2
+}
 
 // This runs again after every key or timer, so change the state only inside a handler.
 pub fn show(edit app: App, save_checklist: fn(Str) fails io.Error) {
@@ -57,11 +61,11 @@ fn title_line(app: App) {
 }
 
 fn planner(edit app: App, rows: Size) {
-  swatch_rows = if rows >= tall_screen { 2 } else { 1 }
-  ui.canvas(
-    height: :fixed(swatches.height(swatch_rows)),
-    (edit frame) => swatches.draw(edit frame, app, swatch_rows),
-  )
+  swatch_rows = swatch_rows_for(rows)
+  if swatch_rows > 0 {
+    height = swatches.height(swatch_rows)
+    ui.canvas(height: :fixed(height), (edit frame) => swatches.draw(edit frame, app, swatch_rows))
+  }
 
   if app.has_areas() {
     ui.canvas((edit frame) => grid.draw(edit frame, app))
@@ -69,7 +73,10 @@ fn planner(edit app: App, rows: Size) {
     dip_keys(edit app)
     area_keys(edit app)
   } else {
-    ui.text("\nPress a to name an area of your picture, such as the sky.")
+    if app.question is none {
+      ui.text("\nPress a to name an area of your picture, such as the sky.")
+    }
+
     ui.spacer()
   }
 
@@ -170,9 +177,10 @@ fn warnings(app: App) {
         color: :red,
         bold: true,
       })
+
+      ui.label("(c shows the full text)", style: Style { dim: true })
     }
 
-    if app.warnings.size > 1 { ui.label("(c lists them all)", style: Style { dim: true }) }
     ui.column(width: :fill, () => ui.separator())
   })
 

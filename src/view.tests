@@ -133,7 +133,7 @@ test "the checklist page has every warning, and scrolls to the end" {
     ("E", 5, 1, 1),
   ]
   var desk = Desk.new(plan_of("1m 2m 3m 4m 5m", 1, areas))
-  expect shows(desk.press(""), "4 warnings (c lists them all)")
+  expect shows(desk.press(""), "4 warnings (c shows the full text)")
   expect shows(desk.press("c"), "! E should be darker than A, B, C and D")
   expect shows(desk.press(down.repeat(30)), "E 5 5 min")
   expect shows(desk.press("x" + each("c", escape)), "> A")
@@ -145,4 +145,9 @@ test "a saved checklist is marked when the plan moves on" {
   expect shows(desk.press("s"), "Saved checklist.txt")
   expect shows(desk.press("1"), "The saved checklist is out of date")
   expect not shows(desk.press(each("s", "u")), "out of date")
+}
+
+test "a short screen keeps the table" {
+  var desk = Desk { app: App.new(harbor()), session: ui.Session.new((60, each(14..40))) }
+  expect shows(desk.press(""), "> Sky 1 0:30 0:30")
 }

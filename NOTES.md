@@ -12,3 +12,17 @@
 5. If some dip lengths would give every area its target, the proposed ones do.
 6. A length that I fixed myself is never changed for me.
 7. My plan isn't lost: it's saved as I work, and a file that can't be read is never overwritten.
+
+## Other rules
+- Times are whole seconds, up to 2^32 - 1, and are typed as `1:30`, `90s` or `4m`. A bare number other than 0 is refused, since its unit would be a guess.
+- A test strip is the total time of each patch. The times have to be above 0 and to rise.
+- When the strip changes, areas keep their tone numbers. A strip that's too short for a tone in use is refused.
+- Two areas can't share a name, even in different case.
+- A new area has the lightest tone and is open throughout. A new dip has the same areas open as the one before it.
+- Moving an area's drawing past its varnishing, or the other way, pushes the other step along. A dip that's an area's only one can't be removed.
+- When targets conflict, the areas involved share the miss as a ratio: targets of 1 and 4 minutes in one dip get about 2. A miss of more than a hundredfold isn't shared evenly.
+- Where lengths are still free, later dips get as little as they can. A dip of no time stays on the checklist for its drawing and varnishing, and says to keep the plate out of the bath.
+- A checklist can be saved in spite of warnings, and then begins with them. It's written only by `s`, which replaces the old one. If the saved one no longer matches the plan, the screen says so, and so does a message at exit.
+- Undo reaches back to the start of this run.
+- The plan is saved 200 ms after a change at the latest, and at exit. If it can't be saved at exit, it's printed, and the exit code is 1.
+- Only one run at a time can open a folder.

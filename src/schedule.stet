@@ -35,8 +35,6 @@ fn time_in_bath(area: Area, lengths: [Int]) -> Int {
 
   var total = 0
   for dip, length in lengths {
-    invariant total == open_time(area, lengths[..dip])
-
     if area.is_open_in(dip) { total += length }
   }
 

@@ -27,3 +27,50 @@ pub fn harbor() -> Plan {
     ("Mast", 3, 3, 3),
   ])
 }
+
+// A plate that scrolls both ways at 80 by 24. No two dips have the same length, and no two areas
+// get the same time, so a number in the wrong place shows.
+pub fn valley() -> Plan {
+  var built = plan_of("20s 40s 1m 2m 3m 5m 8m 10m 15m", 8, [
+    ("Morning clouds", 1, 1, 1),
+    ("Far hills", 2, 1, 2),
+    ("Meadow", 3, 3, 3),
+    ("River", 4, 2, 4),
+    ("Road", 5, 4, 5),
+    ("Barn", 6, 3, 6),
+    ("Fence", 4, 7, 7),
+    ("Oak", 8, 5, 8),
+    ("Shadows", 9, 1, 8),
+    ("Crows", 7, 7, 8),
+  ])
+  built.set_dip(1, :fixed(25))
+  built.set_dip(6, :fixed(135))
+  built
+}
+
+type Tone = Int where 1 <= it <= 9
+type Place = Int where 0 <= it < 14
+type Length = Int where 0 <= it <= 7200
+
+// The makings of a generated plan. A dip is fixed if it has a length, and an area is a tone and the
+// two ends of its dips.
+pub data Sketch { dips: List<Length?>, areas: List<(Tone, Place, Place)> }
+  where 1 <= dips.size <= 14 and 1 <= areas.size <= 14
+
+// The areas are called A, B and so on.
+pub fn Sketch.plan(self) -> Plan {
+  var built = plan_of("10s 25s 45s 1m 150s 4m 10m 25m 100m", @dips.size, [])
+  for index, (tone, one_end, other_end) in @areas {
+    (a, b) = (one_end % @dips.size, other_end % @dips.size)
+    built.add_area("{Char(u8('A' + index))}")
+    built.set_tone(index, tone - 1)
+    built.draw_before(index, min(a, b))
+    built.varnish_after(index, max(a, b))
+  }
+
+  for dip, length in @dips {
+    if length is some(seconds) { built.set_dip(dip, :fixed(seconds)) }
+  }
+
+  built
+}

@@ -1,32 +1,6 @@
+import ./desk { Desk, down, erase_line, escape, left, right, shows, up }
 import ./plan { Plan }
 import ./samples { harbor, plan_of }
-
-const down = "\x1b[B"
-const up = "\x1b[A"
-const left = "\x1b[D"
-const right = "\x1b[C"
-const escape = "\x1b"
-const erase_line = "\x15"
-
-// The app on a screen of its own, with no terminal.
-type Desk { app: App, session: ui.Session }
-
-fn Desk.new(take plan: Plan) -> Desk {
-  Desk { app: App.new(plan), session: ui.Session.new((80, 24)) }
-}
-
-// Returns the text on the screen after these keys.
-fn Desk.press(edit self, keys: Str) -> Text {
-  @session.send_keys(keys)
-  @session
-    .render((edit provider) => with ui.View = edit provider {
-      show(edit @app, _ => {})
-    })
-    .text()
-}
-
-// Whether the screen has these words, however far apart they're spaced.
-fn shows(screen: Str, words: Str) -> Bool { screen.words().list().join(" ").contains(words) }
 
 test "a new plan asks for the strip, and then takes areas and their tones" {
   var desk = Desk.new(Plan.new())
@@ -104,7 +78,7 @@ test "a table that's too large for the screen follows the cursor" {
 }
 
 test "no keys break the screen, at any size" (choices: List<u8>, columns: u8, rows: u8) {
-  var desk = Desk { app: App.new(harbor()), session: ui.Session.new((columns, rows / 4)) }
+  var desk = Desk.new(harbor(), columns, rows / 4)
   _ = desk.press("")
   for choice in choices.first_items(60) {
     events = desk.session.active_events()
@@ -148,6 +122,6 @@ test "a saved checklist is marked when the plan moves on" {
 }
 
 test "a short screen keeps the table" {
-  var desk = Desk { app: App.new(harbor()), session: ui.Session.new((60, each(14..40))) }
+  var desk = Desk.new(harbor(), 60, each(14..40))
   expect shows(desk.press(""), "> Sky 1 0:30 0:30")
 }

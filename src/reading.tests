@@ -1,0 +1,66 @@
+// Reads what the program writes as she would, from the text alone, for the other tests.
+
+pub fn number_in(digits: Str) -> Int { digits.to_int() else panic("{digits} isn't a number") }
+
+// Reads a time such as 1:30.
+pub fn seconds_on_clock(time: Str) -> Int {
+  (minutes, some(seconds)) = time.cut(':') else panic("{time} isn't a time")
+  expect seconds.size == 2
+  60 * number_in(minutes) + number_in(seconds)
+}
+
+pub data Column { number: Int, length: Int, is_fixed: Bool }
+
+// `bars` has what's drawn under each column.
+pub data Row { name: Text, is_selected: Bool, tone: Int, target: Int, gets: Int, bars: List<Text> }
+
+pub data Table { columns: List<Column>, rows: List<Row> }
+
+// What's in these cells of a line, if each character takes one.
+pub fn cells(line: Str, from: Int, to: Int) -> Text {
+  var text = ""
+  for at, char in line.char_list() {
+    if from <= at < to { text.push_char(char) }
+  }
+
+  text.trim()
+}
+
+// Returns the part of the table that's on the screen.
+pub fn read_table(screen: Str) -> Table {
+  lines = screen.lines()
+  top = lines.find_where(line => line.contains("Dip ")) else panic("no table in {screen}")
+  end = lines.find_where(line => line.contains(": draw it before")) else panic("it has no end")
+
+  // The columns begin at the headings' Ds, and the last is as wide as the screen lets it be.
+  heading = lines[top].char_list()
+  var edges = List.filled_by(heading.size, at => at).filter(at => heading[at] == 'D')
+  edges.push(1000)
+  under_dips = edges.size - 1
+
+  columns = List.filled_by(under_dips, at => {
+    title = cells(lines[top], edges[at], edges[at + 1]).words().list().map(word => Text(word))
+    length = cells(lines[top + 1], edges[at], edges[at + 1])
+    Column {
+      number: number_in(title[1]),
+      length: seconds_on_clock(length.trim_suffix("*")),
+      is_fixed: length.ends_with("*"),
+    }
+  })
+
+  rows = lines[top + 2..end].filter(line => not line.is_blank()).map(line => {
+    front = cells(line, 0, edges[0])
+    words = front.trim_prefix(">").words().list()
+    [tone, target, gets] = words.last_items(3) else panic("{line} isn't a row")
+    Row {
+      name: words[..words.size - 3].join(" "),
+      is_selected: front.starts_with(">"),
+      tone: number_in(tone),
+      target: seconds_on_clock(target),
+      gets: seconds_on_clock(gets),
+      bars: List.filled_by(under_dips, at => cells(line, edges[at], edges[at + 1])),
+    }
+  })
+
+  Table { columns, rows }
+}

@@ -3,6 +3,7 @@ import extra/tui { Frame, Style }
 import ./app { App }
 import ./grid { window }
 import ./shade { darkness }
+import ./strip { Strip }
 import ./times { clock }
 
 const paper_gray = 245
@@ -13,8 +14,23 @@ const min_swatch_width = 7
 const max_swatch_width = 14
 
 fn gray(darkness: Int) -> tui.Color {
+  require 0 <= darkness <= shade.black
+  claim never panics
+
   level = u8(paper_gray - (paper_gray - ink_gray) * darkness / shade.black)
   :rgb(level, level, level)
+}
+
+// On a color screen, a longer bite is never a lighter gray.
+pub proof fn longer_is_never_brighter(strip: Strip, shorter: Int, longer: Int) {
+  require 0 <= shorter <= longer and not strip.patches.is_empty()
+
+  claim gray(darkness(strip, shorter)) is :rgb(pale, _, _)
+    and gray(darkness(strip, longer)) is :rgb(red, green, blue)
+    and red == green == blue
+    and red <= pale
+
+  shade.longer_is_never_lighter(strip, shorter, longer)
 }
 
 table hatching(darkness: Int) -> Str {

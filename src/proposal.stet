@@ -7,23 +7,51 @@
 // one.
 import ./plan { Plan }
 
+part proofs/proposal
+
 // A slack is how far a time may be from its target, in thousandths of the shorter of the two.
 const widest_slack = 99_000
 
+// Whether these lengths keep the ones that she fixed, and give every area its target.
+pub spec fn meets_targets(plan: Plan, lengths: [Int]) -> Bool {
+  lengths.size == plan.dips.size
+    and every length in lengths { length >= 0 }
+    and every dip in 0..plan.dips.size {
+      if plan.dips[dip] is :fixed(length) { lengths[dip] == length }
+    }
+    and every area in plan.areas {
+      lengths[area.first_dip..area.last_dip + 1].sum() == plan.strip.patches[area.tone]
+    }
+}
+
 // Returns a length in seconds for each dip.
 pub fn dip_lengths(plan: Plan) -> List<Int> {
+  claim terminates
   claim result.size == plan.dips.size
   claim every length in result { length >= 0 }
   claim every dip in 0..plan.dips.size {
     if plan.dips[dip] is :fixed(length) { result[dip] == length }
   }
 
+  // If any lengths would give every area its target, these do.
+  claim every other: List<Int> {
+    if meets_targets(plan, other) { meets_targets(plan, result) }
+  }
+
   var bounds = Bounds.new(plan), slack = widest_slack
   loop {
+    decreases slack
+    invariant slack >= 0 and holds_fixed(bounds.most, plan) and allows_exact(bounds.most, plan)
+
     for index, area in plan.areas {
+      invariant holds_fixed(bounds.most, plan) and allows_exact(bounds.most, plan)
+      invariant if slack == 0 and is_reachable(plan) { holds_targets(bounds.most, plan, index) }
+
       target = plan.target(index)
       low = (target * 1000).ceil_div(1000 + slack)
       high = target * (1000 + slack) / 1000
+      prove low <= target <= high
+      prove if slack == 0 { low == high }
       bounds.narrow(area.first_dip, area.last_dip + 1, low, high)
     }
 
@@ -32,12 +60,29 @@ pub fn dip_lengths(plan: Plan) -> List<Int> {
   }
 
   // Where there's still a choice, the later dips get as little as they can.
-  for dip in reverse 0..plan.dips.size { bounds.narrow(dip, dip + 1, 0, 0) }
+  for dip in reverse 0..plan.dips.size {
+    invariant holds_fixed(bounds.most, plan)
+    invariant if is_reachable(plan) { holds_targets(bounds.most, plan, plan.areas.size) }
+    invariant every later in dip..plan.dips.size {
+      holds(bounds.most, later, later + 1, -bounds.most[later + 1][later])
+    }
 
-  List.filled_by(plan.dips.size, dip => match plan.dips[dip] {
+    bounds.narrow(dip, dip + 1, 0, 0)
+  }
+
+  lengths = List.filled_by(plan.dips.size, dip => match plan.dips[dip] {
     :fixed(length) => Int(length)
     :proposed => bounds.least(dip, dip + 1)
   })
+
+  prove every other: List<Int> {
+    if meets_targets(plan, other) { meets_targets(plan, lengths) }
+  } by {
+    exact_timing(plan, other)
+    settled_lengths_meet_targets(bounds.most, plan, lengths)
+  }
+
+  lengths
 }
 
 // What the lengths may still be. Gap 0 is before the first dip, and gap n is after the nth.
@@ -47,14 +92,29 @@ type Bounds { most: List<List<Int>> }
   claim every row in @most { row.size == @most.size }
   // Time doesn't run backward in a dip.
   claim every gap in 1..@most.size { @most[gap][gap - 1] <= 0 }
+  claim is_closed(@most)
 
 fn Bounds.new(plan: Plan) -> Bounds {
   claim result.most.size == plan.dips.size + 1
+  claim holds_fixed(result.most, plan) and allows_exact(result.most, plan)
 
   // The earliest and the latest that each gap can come.
   var earliest: List<Int> = [0], latest: List<Int> = [0]
   for dip in 0..plan.dips.size {
-    invariant earliest.size == dip + 1 and earliest.is_sorted()
+    invariant earliest.size == dip + 1 and earliest.is_sorted() and latest.size == dip + 1
+    invariant every to in 0..=dip {
+      every from in 0..=to { earliest[to] - earliest[from] <= latest[to] - latest[from] }
+    }
+
+    invariant every done in 0..dip {
+      if plan.dips[done] is :fixed(length) {
+        earliest[done + 1] - earliest[done] == length and latest[done + 1] - latest[done] == length
+      }
+    }
+
+    invariant every timing: Timing {
+      if is_exact(timing, plan) { lies_between(timing, earliest, latest) }
+    }
 
     (shortest, longest) = length_range(plan, dip)
     earliest.push(earliest[dip] + shortest)
@@ -71,11 +131,19 @@ fn Bounds.new(plan: Plan) -> Bounds {
 
 // A dip that's longer than every open area's target would help none of them.
 fn length_range(plan: Plan, dip: Size) -> (Int, Int) {
-  claim result.0 >= 0
+  claim 0 <= result.0 <= result.1
+  claim if plan.dips[dip] is :fixed(length) { result.0 == length and result.1 == length }
+  claim every timing: Timing {
+    if is_exact(timing, plan) { result.0 <= time_between(timing, dip, dip + 1) <= result.1 }
+  }
 
   if plan.dips[dip] is :fixed(length) { return (length, length) }
   var longest = 0
   for index, area in plan.areas {
+    invariant longest >= 0 and every done in plan.areas[..index] {
+      if done.first_dip <= dip <= done.last_dip { plan.strip.patches[done.tone] <= longest }
+    }
+
     if area.is_open_in(dip) { longest = max(longest, plan.target(index)) }
   }
 
@@ -86,18 +154,41 @@ fn Bounds.least(self, from: Size, to: Size) -> Int { -@most[to][from] }
 
 // Keeps the time between two gaps from `low` to `high`, or else as near to that as it can be.
 fn Bounds.narrow(edit self, from: Size, to: Size, low: Int, high: Int) {
+  require from < @most.size and to < @most.size and low <= high
+  claim is_within(@most, old @most)
+  claim @most[from][to] <= max(high, -(old @most)[to][from])
+  claim @most[to][from] <= -min(low, (old @most)[from][to])
+  claim every timing: Timing {
+    if allows(old @most, timing) and low <= time_between(timing, from, to) <= high {
+      allows(@most, timing) and @most[from][to] <= high and @most[to][from] <= -low
+    }
+  }
+
   @limit(from, to, max(high, @least(from, to)))
   @limit(to, from, -min(low, @most[from][to]))
 }
 
 // Lowers one bound, and all of those that follow from it.
 fn Bounds.limit(edit self, from: Size, to: Size, most: Int) {
+  proved require from < @most.size and to < @most.size and most + @most[to][from] >= 0
+  claim is_limited(@most, old @most, from, to, most)
+
   if most >= @most[from][to] { return }
 
   onward = copy @most[to]
-  for edit row in @most {
+  spec before = @most
+  for at, edit row in @most {
+    invariant @most.size == before.size
+    invariant every a in at..before.size { @most[a] == before[a] }
+    invariant every a in 0..at {
+      @most[a].size == before.size
+        and every b in 0..before.size { @most[a][b] == limited(before, from, to, most, a, b) }
+    }
+
     as_far_as_to = row[from] + most
     if as_far_as_to >= row[to] { continue }
     for gap, edit bound in row { bound = min(bound, as_far_as_to + onward[gap]) }
   }
+
+  proof limiting_keeps_closed(@most, before, from, to, most)
 }

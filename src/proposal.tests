@@ -1,3 +1,4 @@
+import random
 import ./samples { harbor, plan_of }
 
 test "a good order gets exact lengths" { expect dip_lengths(harbor()) == [30, 90, 120] }
@@ -37,19 +38,16 @@ test "the longest and the shortest times can meet" {
 type Position = Int where 0 <= it < 8
 type Length = Int where 0 <= it <= 3600
 
-test "targets that some lengths meet are met exactly" (
-  lengths: [Length; 8],
-  is_fixed: [Bool; 8],
-  ends: List<(Position, Position)>,
-) {
+// Gives each span of dips the target that these lengths would meet, and expects it to be met.
+fn expect_exact(lengths: [Int], is_fixed: [Bool], ends: [(Int, Int)]) {
   spans = ends
     .map(((a, b)) => (min(a, b), max(a, b) + 1))
     .filter(((from, to)) => lengths[from..to].any(length => length > 0))
   if spans.is_empty() { return }
 
-  targets = spans.map(((from, to)) => Int(lengths[from..to].sum(length => Int(length))))
+  targets = spans.map(((from, to)) => lengths[from..to].sum())
   patches = Set.of(targets).keys().sorted()
-  var plan = plan_of(patches.map(time => "{time}s").join(" "), 8, [])
+  var plan = plan_of(patches.map(time => "{time}s").join(" "), lengths.size, [])
   for index, (from, to) in spans {
     plan.add_area("{index}")
     plan.set_tone(index, patches.find(targets[index]) else panic("each target has a patch"))
@@ -57,12 +55,29 @@ test "targets that some lengths meet are met exactly" (
     plan.varnish_after(index, to - 1)
   }
 
-  for dip in 0..8 {
+  for dip in 0..lengths.size {
     if is_fixed[dip] { plan.set_dip(dip, :fixed(lengths[dip])) }
   }
 
   proposed = dip_lengths(plan)
   expect spans.map(((from, to)) => proposed[from..to].sum()) == targets
+}
+
+test "targets that some lengths meet are met exactly" (
+  lengths: [Length; 8],
+  is_fixed: [Bool; 8],
+  ends: List<(Position, Position)>,
+) {
+  expect_exact(lengths.map(length => Int(length)), is_fixed, ends.map(((a, b)) => (Int(a), Int(b))))
+}
+
+// The claim leaves out a call that panics, as one would if its numbers overflowed.
+test "they're met on a long plan with the longest times too" {
+  count = each(1, 9, 40)
+  var rng = random.new(5)
+  lengths = List.filled_by(count, _ => 1 + rng.below(0xffff_ffff / count))
+  is_fixed = List.filled_by(count, _ => rng.below(4) == 0)
+  expect_exact(lengths, is_fixed, List.filled_by(30, _ => (rng.below(count), rng.below(count))))
 }
 
 // For each area, how many times too long or too short its time is.

@@ -13,9 +13,19 @@ pub type Schedule {
     if @plan.dips[dip] is :fixed(length) { @lengths[dip] == length }
   }
   claim every index in 0..@times.size { @times[index] == open_time(@plan.areas[index], @lengths) }
+  // If any lengths would give every area its target, it gets it.
+  claim every other: List<Int> {
+    if proposal.meets_targets(@plan, other) {
+      every index, area in @plan.areas { @times[index] == @plan.strip.patches[area.tone] }
+    }
+  }
 
 // The sum of the dips that come after the area is drawn and before it's varnished.
 pub spec fn open_time(area: Area, lengths: [Int]) -> Int {
+  claim if area.first_dip <= area.last_dip {
+    result == lengths[min(area.first_dip, lengths.size)..min(area.last_dip + 1, lengths.size)].sum()
+  }
+
   last = lengths.last() else return 0
   dip = lengths.size - 1
   open_time(area, lengths[..dip])

@@ -2,6 +2,7 @@
 import unicode
 import ./clashes
 import ./plan { Area }
+import ./proofs/joining { keeps_parts }
 import ./schedule { Schedule, open_time }
 import ./times { in_words }
 
@@ -58,11 +59,31 @@ fn round_for(areas: [Area], dip: Size, length: Int) -> Round {
 }
 
 pub fn text(schedule: Schedule) -> Text {
-  var page = "ETCHING CHECKLIST\n"
-  warnings = clashes.warnings(schedule)
-  if not warnings.is_empty() { page.add("\nBefore you start\n") }
-  for warning in warnings { page.add("  ! {warning}\n") }
+  claim every warning in clashes.warnings(schedule) { result.contains("  ! {warning}\n") }
 
+  top = heading(clashes.warnings(schedule))
+  rest = steps(schedule) + totals(schedule)
+  proof keeps_parts(top, rest)
+  top + rest
+}
+
+fn heading(warnings: [Text]) -> Text {
+  claim every warning in warnings { result.contains("  ! {warning}\n") }
+
+  var page = "ETCHING CHECKLIST\n"
+  if not warnings.is_empty() { page.add("\nBefore you start\n") }
+  for at, warning in warnings {
+    invariant every done in warnings[..at] { page.contains("  ! {done}\n") }
+
+    proof keeps_parts(page, "  ! {warning}\n")
+    page.add("  ! {warning}\n")
+  }
+
+  page
+}
+
+fn steps(schedule: Schedule) -> Text {
+  var page = ""
   areas = schedule.plan.areas
   for dip, round in rounds(schedule) {
     page.add("\nDip {dip + 1} of {schedule.lengths.size}\n")
@@ -77,7 +98,7 @@ pub fn text(schedule: Schedule) -> Text {
   }
 
   page.add("\nTime in the bath: {in_words(schedule.lengths.sum())}\n\n")
-  page + totals(schedule)
+  page
 }
 
 fn totals(schedule: Schedule) -> Text {

@@ -1,5 +1,6 @@
 // Finds and names the areas that would print in the wrong order of darkness.
 import ./schedule { Schedule }
+import ./proofs/joining { joined_has_each, keeps_parts }
 import ./times
 
 // An area that's meant to be darker than some others, but gets less time than they do, or the same.
@@ -60,13 +61,33 @@ fn lighter_than(schedule: Schedule, darker: Size, is_tie: Bool) -> List<Size> {
   found
 }
 
+// Whether the warning begins with the darker area's name, and goes on to give the lighter one's.
+pub spec fn names_both(warning: [u8], darker: [u8], lighter: [u8]) -> Bool {
+  opening = darker + " should be darker than ".bytes
+  warning.starts_with(opening) and warning[opening.size..].contains(lighter)
+}
+
 // A sentence for each clash, with the ties last.
 pub fn warnings(schedule: Schedule) -> List<Text> {
+  spec areas = schedule.plan.areas
+
+  // Both areas are named, in one sentence, whenever the darker doesn't get more time.
+  claim every dark in 0..areas.size {
+    every light in 0..areas.size {
+      if areas[dark].tone > areas[light].tone and schedule.times[dark] <= schedule.times[light] {
+        any warning in result { names_both(warning, areas[dark].name, areas[light].name) }
+      }
+    }
+  }
+
   found = find(schedule, is_tie: false) + find(schedule, is_tie: true)
   found.map(clash => clash.message(schedule))
 }
 
 fn Clash.message(self, schedule: Schedule) -> Text {
+  spec areas = schedule.plan.areas
+  claim every light in @lighter { names_both(result, areas[@darker].name, areas[light].name) }
+
   darker = schedule.plan.areas[@darker].name
   lighter = list_in_words(@lighter.map(area => Text(schedule.plan.areas[area].name)))
   time = times.in_words(schedule.times[@darker])
@@ -75,6 +96,14 @@ fn Clash.message(self, schedule: Schedule) -> Text {
 }
 
 fn list_in_words(names: [Text]) -> Text {
+  require not names.is_empty()
+  claim every name in names { result.contains(name) }
+
   last = names.size - 1
-  if last == 0 { names[0] } else { "{names[..last].join(", ")} and {names[last]}" }
+  if last == 0 { return names[0] }
+  others = names[..last].join(", ")
+  proof joined_has_each(names[..last], ", ")
+  proof keeps_parts(others, " and ")
+  proof keeps_parts(others + " and ", names[last])
+  "{others} and {names[last]}"
 }

@@ -64,3 +64,20 @@ pub fn read_table(screen: Str) -> Table {
 
   Table { columns, rows }
 }
+
+pub data Pair { darker: Text, lighter: Text, is_tie: Bool }
+
+// Returns the pairs that the warnings name, however their lines were wrapped.
+pub fn read_pairs(page: Str) -> List<Pair> {
+  var pairs = List<Pair>()
+  words = page.words().list().join(" ")
+  for warning in words.split_text("! ").list()[1..] {
+    (darker, some(rest)) = warning.cut_text(" should be darker than ") else panic("{warning}?")
+    (names, some(outcome)) = rest.cut_text(", but gets ") else panic("{warning} is cut off")
+    for lighter in names.replace(" and ", ", ").split_text(", ") {
+      pairs.push(Pair { darker, lighter, is_tie: outcome.starts_with("the same time") })
+    }
+  }
+
+  pairs
+}

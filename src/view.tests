@@ -1,6 +1,7 @@
 import ./desk { Desk, down, erase_line, escape, left, right, shows, up }
 import ./plan { Plan }
-import ./samples { harbor, plan_of }
+import ./reading { Pair, read_pairs }
+import ./samples { Sketch, harbor, plan_of }
 
 test "a new plan asks for the strip, and then takes areas and their tones" {
   var desk = Desk.new(Plan.new())
@@ -111,6 +112,65 @@ test "the checklist page has every warning, and scrolls to the end" {
   expect shows(desk.press("c"), "! E should be darker than A, B, C and D")
   expect shows(desk.press(down.repeat(30)), "E 5 5 min")
   expect shows(desk.press("x" + each("c", escape)), "> A")
+}
+
+// The pairs that have to be named, worked out from the lengths alone.
+fn pairs_out_of_order(app: App) -> List<Pair> {
+  areas = app.schedule.plan.areas
+  totals = areas.map(area => app.schedule.lengths[area.first_dip..area.last_dip + 1].sum())
+  var pairs = List<Pair>()
+  for is_tie in [false, true] {
+    for dark, darker in areas {
+      for light, lighter in areas {
+        if darker.tone <= lighter.tone or totals[dark] > totals[light] { continue }
+        if is_tie != (totals[dark] == totals[light]) { continue }
+        pairs.push(Pair { darker: darker.name, lighter: lighter.name, is_tie })
+      }
+    }
+  }
+
+  pairs
+}
+
+fn expect_every_pair_named(edit desk: Desk) {
+  screen = desk.press("s")
+  pairs = pairs_out_of_order(desk.app)
+  expect read_pairs(desk.saved) == pairs
+  expect shows(screen, "c shows the full text") == not pairs.is_empty()
+  if pairs.first() is some(first) {
+    expect shows(screen, "! {first.darker} should be darker than {first.lighter}")
+  }
+
+  page = desk.read_checklist()
+  expect read_pairs(page) == pairs
+  expect page.words().list() == desk.saved.words().list()
+}
+
+test "after any edit, every pair is named on the screen and in the saved checklist" (
+  sketch: Sketch,
+  edits: [u8; 3],
+) {
+  var desk = Desk.new(sketch.plan())
+  keys = ["1", "5", "9", "d", "v", "n", "X", "x", "u", "p", "f0\r", "rZ\r{escape}", down, right]
+  for choice in edits { _ = desk.press(keys[choice % keys.size]) }
+  expect_every_pair_named(edit desk)
+}
+
+test "a warning that's taller than the screen can still be read to its end" {
+  var plan = plan_of("1m 4m", 1, [("Boat", 2, 1, 1)])
+  for number in 1..=40 { plan.add_area("The crest of wave {number}") }
+  var desk = Desk.new(plan, each(60, 80), 14)
+  expect pairs_out_of_order(desk.app).size == 40
+  expect_every_pair_named(edit desk)
+}
+
+test "the planner has the first three warnings, and counts them all" {
+  areas = [("A", 1, 1, 1), ("B", 2, 1, 1), ("C", 3, 1, 1), ("D", 4, 1, 1), ("E", 5, 1, 1)]
+  count = each(2..=5)
+  var desk = Desk.new(plan_of("1m 2m 3m 4m 5m", 1, areas[..count]))
+  screen = desk.press("")
+  expect shows(screen, "{count - 1} warning")
+  expect read_pairs(screen) == pairs_out_of_order(desk.app).filter(pair => pair.darker != "E")
 }
 
 test "a saved checklist is marked when the plan moves on" {

@@ -27,6 +27,9 @@ pub type App {
   // Why the plan couldn't be saved, for as long as that lasts.
   pub save_problem: Text = "",
 }
+  // The warnings and the checklist are never those of an earlier schedule.
+  claim @warnings.value == clashes.warnings(@schedule.value)
+  claim @checklist.value == checklist.text(@schedule.value)
 
 // A plan can't have areas until it has a strip, so a new one starts by asking for that.
 pub fn App.new(take plan: Plan) -> App {

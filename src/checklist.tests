@@ -1,3 +1,4 @@
+import ./reading { follow }
 import ./samples { harbor, plan_of }
 
 test "the checklist has each step in order, and the totals" {
@@ -40,32 +41,6 @@ test "the checklist warns of clashes, misses and empty dips" {
   expect page.contains("! Boat should be darker than Sky, but gets less time (1 min).")
   expect page.contains("30 s too long") and page.contains("3 min too short")
   expect page.contains("keep the plate out of the bath") and not page.contains("Dip for 0")
-}
-
-fn seconds_in(words: Str) -> Int {
-  (before, after) = words.cut_text(" min")
-  rest = after else return before.trim_suffix(" s").trim().to_int() else 0
-  60 * (before.to_int() else panic("{words} has no minutes")) + seconds_in(rest)
-}
-
-// Does what the page says to a plate, and returns how long each name was bitten.
-fn follow(page: Str) -> Map<Text, Int> {
-  var bare = Set<Text>(), totals = Map<Text, Int>()
-  for line in page.lines() {
-    step = line.strip_prefix("  [ ] ") else continue
-    if step.strip_prefix("Draw ") is some(name) {
-      expect not totals.has(name)
-      totals[name] = 0
-      bare.add(name)
-    } else if step.strip_prefix("Varnish ") is some(name) {
-      expect bare.has(name)
-      bare.retain(other => other != name)
-    } else if step.strip_prefix("Dip for ") is some(rest) {
-      for name in bare { totals[name] += seconds_in(rest.cut(',').0) }
-    }
-  }
-
-  totals
 }
 
 type Place = Int where 1 <= it <= 5

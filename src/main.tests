@@ -5,7 +5,9 @@ import server/scenarios {
   start_command, wait, write_file,
 }
 import ./checklist
-import ./samples { harbor }
+import ./desk { down, right, up }
+import ./reading { follow, read_table }
+import ./samples { harbor, valley }
 import ./schedule { Schedule }
 
 fn screen(app: HostProcess) -> Text {
@@ -132,6 +134,23 @@ test "s saves the checklist, and a later run knows when it's out of date" with s
     expect not screen(second).contains("out of date")
     press(second, "2", "out of date")
     press(second, "q", "checklist.txt doesn't match the plan")
+  })
+}
+
+test "following the saved checklist gives each area the time that the screen showed"
+    with scenarios {
+  scenarios.run(main, autostart: false, () => {
+    write_file("plate/plan.json", valley().to_json())
+    app = open_planner("> Morning clouds")
+    press(app, "s{down.repeat(9)}{right.repeat(7)}", "> Crows")
+    press(app, each("1", "d", "nv5", "f10s\r", "x", "1du"), "out of date")
+    press(app, "s", "Saved checklist.txt")
+
+    var shown = Map<Text, Int>()
+    for row in read_table(screen(app)).rows { shown[row.name] = row.gets }
+    press(app, up.repeat(9), "> Morning clouds")
+    for row in read_table(screen(app)).rows { shown[row.name] = row.gets }
+    expect follow(read_file("plate/checklist.txt") else panic("it wasn't saved")) == shown
   })
 }
 

@@ -81,3 +81,33 @@ pub fn read_pairs(page: Str) -> List<Pair> {
 
   pairs
 }
+
+// Reads a time such as 1 min 30 s.
+fn seconds_in(time: Str) -> Int {
+  match time.words().list() {
+    [seconds, "s"] => number_in(seconds)
+    [minutes, "min"] => 60 * number_in(minutes)
+    [minutes, "min", seconds, "s"] => 60 * number_in(minutes) + number_in(seconds)
+    else => panic("{time} isn't a time")
+  }
+}
+
+// Does what the page says to a plate, and returns how long each name was bitten.
+pub fn follow(page: Str) -> Map<Text, Int> {
+  var bare = Set<Text>(), totals = Map<Text, Int>()
+  for line in page.lines() {
+    step = line.strip_prefix("  [ ] ") else continue
+    if step.strip_prefix("Draw ") is some(name) {
+      expect not totals.has(name)
+      totals[name] = 0
+      bare.add(name)
+    } else if step.strip_prefix("Varnish ") is some(name) {
+      expect bare.has(name)
+      bare.retain(other => other != name)
+    } else if step.strip_prefix("Dip for ") is some(rest) {
+      for name in bare { totals[name] += seconds_in(rest.cut(',').0) }
+    }
+  }
+
+  totals
+}

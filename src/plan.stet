@@ -28,6 +28,20 @@ pub type Plan {
   claim every area in @areas {
     area.tone < @strip.patches.size and area.first_dip <= area.last_dip < @dips.size
   }
+  // Only an edit of the dips can touch a length that she fixed.
+  claim every method except [set_dip, add_dip_after, remove_dip] { @dips == old @dips }
+  // A plan with two areas of one name couldn't be opened again.
+  claim every method {
+    if has_distinct_names(old @areas) { has_distinct_names(@areas) }
+  }
+
+pub spec fn has_distinct_names(areas: [Area]) -> Bool {
+  every later in 0..areas.size {
+    every earlier in 0..later {
+      unicode.name_key(areas[earlier].name) != unicode.name_key(areas[later].name)
+    }
+  }
+}
 
 Plan is Json { is_saved = true }
 
@@ -52,19 +66,52 @@ pub fn Refusal.message(self) -> Text {
   }
 }
 
-pub fn Plan.new() -> Plan { Plan {} }
+pub fn Plan.new() -> Plan {
+  claim has_distinct_names(result.areas)
 
-pub fn Plan.to_json(self) -> Text { json.pretty(json.encode(self)) + "\n" }
+  Plan {}
+}
+
+spec fn is_file_of(contents: [u8], plan: Plan) -> Bool {
+  is_utf8(json.unmarked(contents)) and json.means_as_saved(json.unmarked(contents), plan)
+}
+
+pub fn Plan.to_json(self) -> Text {
+  claim is_file_of(result, self)
+
+  json.pretty(json.encode(self)) + "\n"
+}
 
 // Decoding checks the claims above, which leaves only the names.
 pub fn Plan.from_json(contents: [u8]) -> Plan {
-  plan = json.decode_saved<Plan>(contents)
-  var keys = Set<Text>()
-  for area in plan.areas {
-    if not keys.add(unicode.name_key(area.name)) { fail Refusal.name_taken(area.name) }
+  claim if succeeds { has_distinct_names(result.areas) }
+
+  // What was saved reads back as it was.
+  claim every saved: Plan {
+    if is_file_of(contents, saved) and has_distinct_names(saved.areas) {
+      succeeds and result == saved
+    }
   }
 
+  plan = json.decode_saved<Plan>(contents)
+  if repeated_name(plan.areas) is some(name) { fail Refusal.name_taken(name) }
   plan
+}
+
+fn repeated_name(areas: [Area]) -> Text? {
+  claim (result is none) == has_distinct_names(areas)
+
+  var keys = Set<Text>()
+  for index, area in areas {
+    invariant has_distinct_names(areas[..index])
+    invariant every key: Text {
+      keys.has(key) == any done in 0..index { unicode.name_key(areas[done].name) == key }
+    }
+
+    if not keys.add(unicode.name_key(area.name)) { return Text(area.name) }
+  }
+
+  none
 }
 
 // The time that would give this area its tone.
@@ -124,11 +171,16 @@ pub fn Plan.varnish_after(edit self, area: Size, dip: Size) {
   @areas[area].last_dip = dip
 }
 
-pub fn Plan.set_dip(edit self, dip: Size, length: Dip) { @dips[dip] = length }
+pub fn Plan.set_dip(edit self, dip: Size, length: Dip) {
+  claim @dips == (old @dips).with_item_at(dip, length)
+
+  @dips[dip] = length
+}
 
 // Adds a dip right after this one, with the same areas open.
 pub fn Plan.add_dip_after(edit self, dip: Size) {
   require dip < @dips.size
+  claim @dips == (old @dips)[..dip + 1] + [Dip.proposed] + (old @dips)[dip + 1..]
 
   @dips.insert(dip + 1, :proposed)
   for edit area in @areas {
@@ -139,6 +191,7 @@ pub fn Plan.add_dip_after(edit self, dip: Size) {
 
 pub fn Plan.remove_dip(edit self, dip: Size) {
   require dip < @dips.size
+  claim @dips == if succeeds { (old @dips).without(dip) } else { old @dips }
 
   if @dips.size == 1 { fail Refusal.only_dip }
   if @areas.first_where(area => area.first_dip == dip and area.last_dip == dip) is some(area) {

@@ -1,7 +1,7 @@
 import ./desk { Desk, down, erase_line, escape, left, right, shows, up }
 import ./plan { Plan }
 import ./reading { Pair, read_pairs }
-import ./samples { Sketch, harbor, plan_of }
+import ./samples { Sketch, harbor, plan_of, valley }
 
 test "a new plan asks for the strip, and then takes areas and their tones" {
   var desk = Desk.new(Plan.new())
@@ -60,6 +60,14 @@ test "a length is fixed, and then proposed again" {
   var desk = Desk.new(harbor())
   expect shows(desk.press("f45s\r"), "0:45* 1:15 2:00 > Sky 1 0:30 0:45")
   expect shows(desk.press("p"), "0:30 1:30 2:00 > Sky 1 0:30 0:30")
+}
+
+test "a fixed length stays through every key that isn't about it" {
+  var desk = Desk.new(valley())
+  _ = desk.press(right.repeat(each(0, 1, 3, 7)))
+  keys = each("n", "nX", "np", "nu", "d", "v", "9", "x", "aGate\r", "f1s{escape}", "t 20m\r")
+  _ = desk.press(keys)
+  expect desk.app.schedule.plan.dips.filter(dip => dip != :proposed) == [:fixed(25), :fixed(135)]
 }
 
 test "a dip is removed, unless an area depends on it" {

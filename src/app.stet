@@ -13,8 +13,9 @@ pub type App {
   pub readonly schedule: Frozen<Schedule>,
   pub readonly warnings: Frozen<List<Text>>,
   pub readonly checklist: Frozen<Text>,
-  // What the checklist's file holds, if there is one.
-  pub saved_checklist: Frozen<List<u8>>? = none,
+  // What the checklist's file may hold. There's more than one only after a save has failed, since
+  // that may have replaced the file all the same.
+  pub saved_checklists: List<Frozen<List<u8>>> = [],
   pub is_showing_checklist: Bool = false,
   past: List<Frozen<Plan>> = [],
   // The cursor's row and column. The row is 0 if there are no areas.
@@ -46,7 +47,7 @@ pub fn App.has_areas(self) -> Bool { not @schedule.plan.areas.is_empty() }
 
 // Following a checklist that no longer matches the plan would ruin the plate.
 pub fn App.is_checklist_stale(self) -> Bool {
-  @saved_checklist is some(saved) and saved.value[..] != @checklist.value.bytes
+  @saved_checklists.any(saved => saved.value[..] != @checklist.value.bytes)
 }
 
 fn App.set_plan(edit self, take plan: Plan) {

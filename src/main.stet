@@ -20,11 +20,15 @@ Options is cli.Cli { folder as "FOLDER" }
 const time_to_stop = 5s
 const save_interval = 200ms
 
-type State { app: App, on_disk: Frozen<Plan> }
+// `on_disk` is none after a save has failed, since that may have replaced the file all the same.
+type State { app: App, on_disk: Frozen<Plan>? }
 
-fn State.has_changes(self) -> Bool { @app.schedule.plan != @on_disk.value }
+fn State.has_changes(self) -> Bool {
+  not (@on_disk is some(saved) and saved.value == @app.schedule.plan)
+}
 
 fn State.save(edit self, path: Path) {
+  @on_disk = none
   folder.save_plan(path, @app.schedule.plan)
   @on_disk = Frozen.of(@app.schedule.plan)
 }
@@ -56,7 +60,7 @@ fn edit_plan(path: Path) -> u8 {
   _lock = folder.lock(path)
   loaded = folder.load_plan(path)
   var state = State { app: App.new(loaded), on_disk: Frozen.of(loaded) }
-  state.app.saved_checklist = folder.load_checklist(path).map(saved => Frozen.of(saved))
+  if folder.load_checklist(path) is some(saved) { state.app.saved_checklists = [Frozen.of(saved)] }
   exit_code: u8 = match run_on_screen(edit state, path) {
     :quit => 0
     :interrupted => 130  // as a shell reports Ctrl-C

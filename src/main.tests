@@ -1,8 +1,8 @@
 // These tests run the real main on a simulated machine, where waiting takes no time.
 import extra/tui
 import server/scenarios {
-  CommandResult, HostProcess, becomes_true, power_loss, read_file, run_command, set_disk_fault,
-  start_command, wait, write_file,
+  CommandResult, HostProcess, becomes_true, power_loss, read_file, run_command, main_host,
+  set_disk_fault, start_command, wait, write_file,
 }
 import ./checklist
 import ./desk { down, right, up }
@@ -95,6 +95,17 @@ test "a file that isn't a plan is left alone" with scenarios {
   })
 }
 
+test "a plan that can't be opened is left alone" with scenarios {
+  scenarios.run(main, autostart: false, () => {
+    write_file("plate/plan.json", harbor().to_json())
+    main_host().edit_disk(disk => { disk.denied = ["plate/plan.json"] })
+    app = start_command("plate", has_terminal: true)
+    app.type_text("1m\raGulls\rq")
+    expect app.wait_for_exit(2s) == 1 and app.terminal_output().contains("can't read the plan")
+    expect read_file("plate/plan.json") == harbor().to_json()
+  })
+}
+
 test "a failed save is shown, and tried again" with scenarios {
   scenarios.run(main, autostart: false, () => {
     app = open_harbor()
@@ -103,6 +114,66 @@ test "a failed save is shown, and tried again" with scenarios {
     set_disk_fault(:ok)
     expect becomes_true(2s, () => not screen(app).contains("isn't saved"))
     expect saved_names() == ["Sea", "Boat", "Mast"]
+  })
+}
+
+test "a change is saved within 200 ms, even while she keeps typing" with scenarios {
+  scenarios.run(main, autostart: false, () => {
+    app = open_harbor()
+    key = each("+", right)
+    app.type_text("x")
+    for _ in 0..7 {
+      wait(30ms)
+      app.type_text(key)
+    }
+
+    expect saved_names() == ["Sea", "Boat", "Mast"]
+  })
+}
+
+test "a crash, a power cut or a bad disk during a save leaves whole files" with scenarios {
+  scenarios.run(main, autostart: false, () => {
+    app = open_harbor()
+    press(app, "s", "Saved checklist.txt")
+    simulate(() => {
+      app.type_text("xs")
+      wait(1s)
+    })
+
+    var changed = harbor()
+    changed.remove_area(0)
+    expect [harbor(), changed].any(plan => read_file("plate/plan.json") == plan.to_json())
+    expect [harbor(), changed].any(
+      plan => read_file("plate/checklist.txt") == checklist.text(Schedule.new(plan))
+    )
+  })
+}
+
+// A save can fail after it has replaced the file, when the folder is synced.
+test "a change that's undone after a failed save doesn't come back" with scenarios {
+  scenarios.run(main, autostart: false, () => {
+    app = open_harbor()
+    set_disk_fault(:error_after(each(0, 1)))
+    press(app, "x", "Your plan isn't saved")
+    press(app, "u", "> Sky")
+    set_disk_fault(:ok)
+    app.type_text("q")
+    expect app.wait_for_exit(2s) == 0 and saved_names() == ["Sky", "Sea", "Boat", "Mast"]
+  })
+}
+
+test "a checklist that a failed save has replaced isn't taken for the old one" with scenarios {
+  scenarios.run(main, autostart: false, () => {
+    app = open_harbor()
+    press(app, "sx", "out of date")
+    wait(1s)
+    set_disk_fault(:error_after(each(0, 1)))
+    press(app, "s", "The checklist isn't saved")
+    set_disk_fault(:ok)
+    press(app, "u", "> Sky")
+    expect screen(app).contains("out of date")
+    press(app, "s", "Saved checklist.txt")
+    expect not screen(app).contains("out of date")
   })
 }
 

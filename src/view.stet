@@ -34,11 +34,13 @@ pub fn show(edit app: App, save_checklist: fn(Str) fails io.Error) {
 
   if ui.is_pressed(:char('q')) { ui.quit() }
   if ui.is_pressed(:char('s')) {
+    page = Frozen.of(copy app.checklist.value.bytes)
     {
       save_checklist(app.checklist.value)
-      app.saved_checklist = Frozen.of(copy app.checklist.value.bytes)
+      app.saved_checklists = [page]
       app.notice = "Saved checklist.txt in the plan's folder."
     } catch e {
+      app.saved_checklists.push_unique(page)
       app.notice = "The checklist isn't saved: {e}"
     }
   }

@@ -21,6 +21,12 @@ pub fn lock(folder: Path) -> io.Lock {
 }
 
 pub fn load_plan(folder: Path) -> Plan {
+  // Only a missing file stands for a new plan. Any other would be saved over.
+  claim if succeeds {
+    (io.read returned _ and Plan.from_json returned _)
+      or io.read failed io.Error { reason: :missing, .. }
+  }
+
   contents = io.read("{folder}/plan.json") catch e {
     if e.reason is :missing { return Plan.new() }
     fail CannotOpen { message: "can't read the plan: {e}" }

@@ -20,6 +20,10 @@ Options is cli.Cli { folder as "FOLDER" }
 const time_to_stop = 5s
 const save_interval = 200ms
 
+// Nothing is written unless the folder has been locked, and its plan read or found to be missing.
+claim before io.save(_, _, _) { folder.lock returned _ and folder.load_plan returned _ }
+claim never uses files except [files.read, folder.lock, io.save]
+
 // `on_disk` is none after a save has failed, since that may have replaced the file all the same.
 type State { app: App, on_disk: Frozen<Plan>? }
 

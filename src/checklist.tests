@@ -1,5 +1,5 @@
 import ./reading { follow }
-import ./samples { harbor, plan_of }
+import ./samples { Sketch, harbor, plan_of }
 
 test "the checklist has each step in order, and the totals" {
   expect text(Schedule.new(harbor())) == """
@@ -64,4 +64,19 @@ test "someone who follows the page gets the schedule's times" (
   schedule = Schedule.new(plan)
   expect follow(text(schedule)).entry_list().map(entry => (entry.key, entry.value)).sorted()
     == List.filled_by(areas.size, index => ("Area {index}", schedule.times[index])).sorted()
+}
+
+test "the totals at the foot of the page are what its steps give" (sketch: Sketch) {
+  plan = sketch.plan()
+  page = text(Schedule.new(plan))
+  bites = follow(page)
+  lines = page.lines()
+  for index, row in lines.last_items(plan.areas.size) {
+    area = plan.areas[index]
+    (target, gets) = (plan.strip.patches[area.tone], bites[area.name])
+    var expected = "{area.name} {area.tone + 1} {in_words(target)} {in_words(gets)}"
+    if gets > target { expected += " {in_words(gets - target)} too long" }
+    if gets < target { expected += " {in_words(target - gets)} too short" }
+    expect row.words().list().join(" ") == expected
+  }
 }

@@ -83,7 +83,7 @@ pub fn read_pairs(page: Str) -> List<Pair> {
 }
 
 // Reads a time such as 1 min 30 s.
-fn seconds_in(time: Str) -> Int {
+pub fn seconds_in(time: Str) -> Int {
   match time.words().list() {
     [seconds, "s"] => number_in(seconds)
     [minutes, "min"] => 60 * number_in(minutes)

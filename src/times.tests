@@ -1,3 +1,5 @@
+import ./reading { seconds_in }
+
 test "a time can be typed in three ways" {
   expect parse(each("1:30", "90s", " 90S ", "01:30")) == 90
   expect parse(each("4m", "4:00", "240s")) == 240
@@ -18,6 +20,10 @@ test "a time that's out of range is refused" {
 
 test "a time reads back as it's shown" (seconds: Seconds) {
   expect parse(clock(seconds)) == seconds
+}
+
+test "a time on paper reads back too" (seconds: Seconds) {
+  expect seconds_in(in_words(seconds)) == seconds
 }
 
 test "times are written for the screen and for paper" {

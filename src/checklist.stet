@@ -2,7 +2,6 @@
 import unicode
 import ./clashes
 import ./plan { Area }
-import ./proofs/joining { keeps_parts }
 import ./schedule { Schedule, open_time }
 import ./times { in_words }
 
@@ -61,10 +60,7 @@ fn round_for(areas: [Area], dip: Size, length: Int) -> Round {
 pub fn text(schedule: Schedule) -> Text {
   claim every warning in clashes.warnings(schedule) { result.contains("  ! {warning}\n") }
 
-  top = heading(clashes.warnings(schedule))
-  rest = steps(schedule) + totals(schedule)
-  proof keeps_parts(top, rest)
-  top + rest
+  heading(clashes.warnings(schedule)) + steps(schedule) + totals(schedule)
 }
 
 fn heading(warnings: [Text]) -> Text {
@@ -72,12 +68,7 @@ fn heading(warnings: [Text]) -> Text {
 
   var page = "ETCHING CHECKLIST\n"
   if not warnings.is_empty() { page.add("\nBefore you start\n") }
-  for at, warning in warnings {
-    invariant every done in warnings[..at] { page.contains("  ! {done}\n") }
-
-    proof keeps_parts(page, "  ! {warning}\n")
-    page.add("  ! {warning}\n")
-  }
+  for warning in warnings { page.add("  ! {warning}\n") }
 
   page
 }

@@ -103,7 +103,6 @@ fn list_in_words(names: [Text]) -> Text {
   if last == 0 { return names[0] }
   others = names[..last].join(", ")
   proof joined_has_each(names[..last], ", ")
-  proof keeps_parts(others, " and ")
   proof keeps_parts(others + " and ", names[last])
   "{others} and {names[last]}"
 }

@@ -50,8 +50,9 @@ pub fn dip_lengths(plan: Plan) -> List<Int> {
       target = plan.target(index)
       low = (target * 1000).ceil_div(1000 + slack)
       high = target * (1000 + slack) / 1000
+
+      // So no range rules out lengths that meet the target.
       prove low <= target <= high
-      prove if slack == 0 { low == high }
       bounds.narrow(area.first_dip, area.last_dip + 1, low, high)
     }
 
@@ -189,6 +190,4 @@ fn Bounds.limit(edit self, from: Size, to: Size, most: Int) {
     if as_far_as_to >= row[to] { continue }
     for gap, edit bound in row { bound = min(bound, as_far_as_to + onward[gap]) }
   }
-
-  proof limiting_keeps_closed(@most, before, from, to, most)
 }

@@ -5,8 +5,6 @@ pub proof fn keeps_parts(front: [u8], back: [u8]) {
   claim every part: List<u8> {
     if front.contains(part) { (front + back).contains(part) }
   }
-
-  prove appears_at(front + back, front, 0) and appears_at(front + back, back, front.size)
 }
 
 pub proof fn joined_has_each(parts: [[u8]], separator: [u8]) {

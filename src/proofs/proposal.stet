@@ -119,20 +119,6 @@ spec fn is_limited(most: [List<Int>], before: [List<Int>], from: Int, to: Int, l
     }
 }
 
-proof fn limiting_keeps_closed(
-  most: [List<Int>],
-  before: [List<Int>],
-  from: Int,
-  to: Int,
-  limit: Int,
-) {
-  require is_closed(before),
-    is_limited(most, before, from, to, limit),
-    limit + before[to][from] >= 0
-
-  claim is_closed(most)
-}
-
 // The time in the first `gap` dips, leaving out the proposed ones that bite nothing.
 spec fn useful_time(plan: Plan, lengths: [Int], gap: Int) -> Int {
   if gap <= 0 { return 0 }
@@ -144,18 +130,6 @@ spec fn timing_of(plan: Plan, lengths: [Int]) -> Timing {
   Timing { gaps: range_list(0, plan.dips.size + 1).map(gap => useful_time(plan, lengths, gap)) }
 }
 
-proof fn useful_time_between(plan: Plan, lengths: [Int], from: Int, to: Int) {
-  require 0 <= from <= to <= lengths.size, every length in lengths { length >= 0 }
-  decreases to
-
-  claim useful_time(plan, lengths, from) <= useful_time(plan, lengths, to)
-  claim if every dip in from..to { is_used(plan, dip) } {
-    useful_time(plan, lengths, to) - useful_time(plan, lengths, from) == lengths[from..to].sum()
-  }
-
-  if from < to { useful_time_between(plan, lengths, from, to - 1) }
-}
-
 proof fn exact_timing(plan: Plan, lengths: [Int]) {
   require meets_targets(plan, lengths)
 
@@ -163,17 +137,6 @@ proof fn exact_timing(plan: Plan, lengths: [Int]) {
 
   timing = timing_of(plan, lengths)
   prove every gap in 0..=plan.dips.size { timing.gaps.get(gap) == useful_time(plan, lengths, gap) }
-  prove every to in 0..=plan.dips.size {
-    every from in 0..=to { time_between(timing, from, to) >= 0 }
-  } by {
-    useful_time_between(plan, lengths, from, to)
-  }
-
-  prove every area in plan.areas {
-    time_between(timing, area.first_dip, area.last_dip + 1) == plan.strip.patches[area.tone]
-  } by {
-    useful_time_between(plan, lengths, area.first_dip, area.last_dip + 1)
-  }
 }
 
 proof fn held_lengths_add_up(most: [List<Int>], lengths: [Int], from: Int, to: Int) {

@@ -22,6 +22,7 @@
 - Moving an area's drawing past its varnishing, or the other way, pushes the other step along. A dip that's an area's only one can't be removed.
 - When targets conflict, the areas involved share the miss as a ratio: targets of 1 and 4 minutes in one dip get about 2. A miss of more than a hundredfold isn't shared evenly.
 - Where lengths are still free, later dips get as little as they can. A dip of no time stays on the checklist for its drawing and varnishing, and says to keep the plate out of the bath.
+- The planner has three rows for warnings, and counts them all. The rest are named on the checklist page, which `c` opens.
 - A checklist can be saved in spite of warnings, and then begins with them. It's written only by `s`, which replaces the old one. If the saved one no longer matches the plan, the screen says so, and so does a message at exit. A save that fails may still have replaced it, so it then counts as out of date unless both versions match the plan.
 - Undo reaches back to the start of this run.
 - The plan is saved 200 ms after a change at the latest, and at exit. A save that fails is tried again, even if the change is undone meanwhile. If it can't be saved at exit, it's printed, and the exit code is 1.

@@ -190,4 +190,7 @@ fn Bounds.limit(edit self, from: Size, to: Size, most: Int) {
     if as_far_as_to >= row[to] { continue }
     for gap, edit bound in row { bound = min(bound, as_far_as_to + onward[gap]) }
   }
+
+  // One pass is enough, since no shortest path needs the new bound twice.
+  proof limiting_keeps_closed(@most, before, from, to, most)
 }

@@ -119,6 +119,20 @@ spec fn is_limited(most: [List<Int>], before: [List<Int>], from: Int, to: Int, l
     }
 }
 
+proof fn limiting_keeps_closed(
+  most: [List<Int>],
+  before: [List<Int>],
+  from: Int,
+  to: Int,
+  limit: Int,
+) {
+  require is_closed(before),
+    is_limited(most, before, from, to, limit),
+    limit + before[to][from] >= 0
+
+  claim is_closed(most)
+}
+
 // The time in the first `gap` dips, leaving out the proposed ones that bite nothing.
 spec fn useful_time(plan: Plan, lengths: [Int], gap: Int) -> Int {
   if gap <= 0 { return 0 }

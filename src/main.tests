@@ -2,7 +2,7 @@
 import extra/tui
 import server/scenarios {
   CommandResult, HostProcess, becomes_true, power_loss, read_file, run_command, main_host,
-  set_disk_fault, start_command, wait, write_file,
+  remove_file, set_disk_fault, start_command, wait, write_file,
 }
 import ./checklist
 import ./desk { down, right, up }
@@ -103,6 +103,22 @@ test "a plan that can't be opened is left alone" with scenarios {
     app.type_text("1m\raGulls\rq")
     expect app.wait_for_exit(2s) == 1 and app.terminal_output().contains("can't read the plan")
     expect read_file("plate/plan.json") == harbor().to_json()
+  })
+}
+
+test "a plan that's put in the folder while it's open isn't saved over" with scenarios {
+  scenarios.run(main, autostart: false, () => {
+    app = open_harbor()
+    other = each(valley().to_json(), "an edit that isn't finished")
+    write_file("plate/plan.json", other)
+    press(app, "x", "Removed Sky")
+    wait(1s)
+    expect read_file("plate/plan.json") == other
+    expect screen(app).contains("Your plan isn't saved: something else changed plan.json")
+
+    remove_file("plate/plan.json")
+    expect becomes_true(2s, () => not screen(app).contains("isn't saved"))
+    expect saved_names() == ["Sea", "Boat", "Mast"]
   })
 }
 

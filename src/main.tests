@@ -7,7 +7,7 @@ import server/scenarios {
 import ./checklist
 import ./desk { down, right, up }
 import ./reading { follow, read_table }
-import ./samples { harbor, valley }
+import ./samples { harbor, plan_of, valley }
 import ./schedule { Schedule }
 
 fn screen(app: HostProcess) -> Text {
@@ -119,6 +119,46 @@ test "a plan that's put in the folder while it's open isn't saved over" with sce
     remove_file("plate/plan.json")
     expect becomes_true(2s, () => not screen(app).contains("isn't saved"))
     expect saved_names() == ["Sea", "Boat", "Mast"]
+  })
+}
+
+// What she does at the keys, and what something else does to plan.json meanwhile.
+type Step = add_area | undo | pause | replace_file | cut_file_short | remove_file
+
+test "whatever happens to the file, neither its plan nor hers is lost" (steps: [Step; 6])
+    with scenarios {
+  scenarios.run(main, autostart: false, () => {
+    app = open_harbor()
+    var hers = harbor(), theirs: Text? = none
+    for number, step in steps {
+      other = plan_of("1m", 1, [("Other {number}", 1, 1, 1)]).to_json()
+      match step {
+        :add_area => {
+          hers.add_area("Gull {number}")
+          app.type_text("aGull {number}\r")
+        }
+        :undo => {
+          if hers != harbor() { hers.remove_area(hers.areas.size - 1) }
+          app.type_text("u")
+        }
+        :pause => wait(1s)
+        :replace_file => theirs = other
+        :cut_file_short => theirs = other[..40]
+        :remove_file => theirs = none
+      }
+
+      if step is :remove_file { remove_file("plate/plan.json") }
+      if theirs is some(contents) {
+        if step is :replace_file | :cut_file_short { write_file("plate/plan.json", contents) }
+        expect read_file("plate/plan.json") == contents
+      }
+    }
+
+    hers.add_area("Last")
+    app.type_text("aLast\rq")
+    expect app.wait_for_exit(2s) == if theirs is none { 0 } else { 1 }
+    expect read_file("plate/plan.json") == (theirs else hers.to_json())
+    expect app.terminal_output().replace("\r", "").contains(hers.to_json()) == (theirs is not none)
   })
 }
 

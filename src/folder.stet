@@ -5,6 +5,12 @@ import ./plan { Plan, Refusal }
 
 pub type CannotOpen { pub message: LogLine }
 
+pub type ChangedElsewhere {}
+
+pub ChangedElsewhere is Shown {
+  fn text(self) -> LogLine { "something else changed plan.json; move it away first" }
+}
+
 // Makes the folder if it's new, and keeps other runs out until the result is dropped. Otherwise
 // each would save over the other's work.
 pub fn lock(folder: Path) -> io.Lock {
@@ -42,7 +48,18 @@ pub fn load_plan(folder: Path) -> Plan {
   }
 }
 
-pub fn save_plan(folder: Path, plan: Plan) { io.save("{folder}/plan.json", plan.to_json()) }
+// Replaces the file only if it's missing or holds one of our own plans. The lock doesn't keep out
+// an editor or a restored backup, and it stays with the old folder if that's renamed.
+pub fn save_plan(folder: Path, plan: Plan, ours: [Frozen<Plan>]) {
+  io.update("{folder}/plan.json", wait: 0s, found => {
+    if found is some(contents) {
+      held = Plan.from_json(contents) catch _ { fail ChangedElsewhere {} }
+      if not ours.any(own => own.value == held) { fail ChangedElsewhere {} }
+    }
+
+    plan.to_json().into_bytes()
+  })
+}
 
 pub fn load_checklist(folder: Path) -> List<u8>? {
   io.read("{folder}/checklist.txt") catch e {

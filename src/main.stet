@@ -22,19 +22,20 @@ const save_interval = 200ms
 
 // Nothing is written unless the folder has been locked, and its plan read or found to be missing.
 claim before io.save(_, _, _) { folder.lock returned _ and folder.load_plan returned _ }
-claim never uses files except [files.read, folder.lock, io.save]
+claim before io.update(_, _, _, _) { folder.lock returned _ and folder.load_plan returned _ }
+claim never uses files except [files.read, folder.lock, io.save, io.update]
 
-// `on_disk` is none after a save has failed, since that may have replaced the file all the same.
-type State { app: App, on_disk: Frozen<Plan>? }
+// `on_disk` has the plans that this run may have left in the file. There's more than one only after
+// a save has failed, since that may have replaced the file all the same.
+type State { app: App, on_disk: List<Frozen<Plan>> }
 
-fn State.has_changes(self) -> Bool {
-  not (@on_disk is some(saved) and saved.value == @app.schedule.plan)
-}
+fn State.has_changes(self) -> Bool { @on_disk.any(saved => saved.value != @app.schedule.plan) }
 
 fn State.save(edit self, path: Path) {
-  @on_disk = none
-  folder.save_plan(path, @app.schedule.plan)
-  @on_disk = Frozen.of(@app.schedule.plan)
+  current = Frozen.of(@app.schedule.plan)
+  @on_disk.push_unique(current)
+  folder.save_plan(path, current.value, @on_disk)
+  @on_disk = [current]
 }
 
 // A save that fails is shown, and tried again until it works.
@@ -63,7 +64,7 @@ fn run_on_screen(edit state: State, path: Path) -> ui.Ending {
 fn edit_plan(path: Path) -> u8 {
   _lock = folder.lock(path)
   loaded = folder.load_plan(path)
-  var state = State { app: App.new(loaded), on_disk: Frozen.of(loaded) }
+  var state = State { app: App.new(loaded), on_disk: [Frozen.of(loaded)] }
   if folder.load_checklist(path) is some(saved) { state.app.saved_checklists = [Frozen.of(saved)] }
   exit_code: u8 = match run_on_screen(edit state, path) {
     :quit => 0

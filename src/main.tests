@@ -218,6 +218,20 @@ test "a change that's undone after a failed save doesn't come back" with scenari
   })
 }
 
+test "a failed save isn't taken for someone else's, and the next one lasts" with scenarios {
+  scenarios.run(main, autostart: false, () => {
+    app = open_harbor()
+    set_disk_fault(:error_after(each(0, 1)))
+    press(app, "x", "Your plan isn't saved")
+    removes_more = each(false, true)
+    if removes_more { press(app, "x", "Removed Sea") }
+    set_disk_fault(:ok)
+    expect becomes_true(2s, () => not screen(app).contains("isn't saved"))
+    power_loss()
+    expect saved_names() == if removes_more { ["Boat", "Mast"] } else { ["Sea", "Boat", "Mast"] }
+  })
+}
+
 test "a checklist that a failed save has replaced isn't taken for the old one" with scenarios {
   scenarios.run(main, autostart: false, () => {
     app = open_harbor()

@@ -278,6 +278,33 @@ test "s saves the checklist, and a later run knows when it's out of date" with s
   })
 }
 
+test "a plan that can't be saved doesn't hide that the checklist is out of date" with scenarios {
+  scenarios.run(main, autostart: false, () => {
+    app = open_harbor()
+    press(app, "s", "Saved checklist.txt")
+    set_disk_fault(:full)
+    press(app, "2", "Your plan isn't saved")
+    if each(true, false) {
+      expect screen(app).contains("The saved checklist is out of date")
+    }
+
+    press(app, "q", "checklist.txt doesn't match the plan")
+  })
+}
+
+test "a checklist that's replaced while the plan is open is marked" with scenarios {
+  scenarios.run(main, autostart: false, () => {
+    app = open_harbor()
+    press(app, "s", "Saved checklist.txt")
+    write_file("plate/checklist.txt", checklist.text(Schedule.new(valley())))
+    if each(true, false) {
+      expect becomes_true(2s, () => screen(app).contains("out of date"))
+    }
+
+    press(app, "q", "checklist.txt doesn't match the plan")
+  })
+}
+
 test "following the saved checklist gives each area the time that the screen showed"
     with scenarios {
   scenarios.run(main, autostart: false, () => {

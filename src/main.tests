@@ -305,6 +305,38 @@ test "a checklist that's replaced while the plan is open is marked" with scenari
   })
 }
 
+type ChecklistStep = change_tone | save | block_saving | replace_checklist | remove_checklist
+
+test "she's told just when the checklist's file isn't that of her plan" (steps: [ChecklistStep; 5])
+    with scenarios {
+  scenarios.run(main, autostart: false, () => {
+    app = open_harbor()
+    var hers = harbor(), is_stale = false
+    for step in steps {
+      match step {
+        :change_tone => {
+          tone = 1 - hers.areas[0].tone
+          hers.set_tone(0, tone)
+          app.type_text("{tone + 1}")
+        }
+        :save => app.type_text("s")
+        :block_saving => write_file("plate/plan.json", "not a plan")
+        :replace_checklist => write_file("plate/checklist.txt", "another checklist")
+        :remove_checklist => remove_file("plate/checklist.txt")
+      }
+
+      wait(1500ms)
+      is_stale = read_file("plate/checklist.txt") is some(page)
+        and page != checklist.text(Schedule.new(hers))
+      expect screen(app).contains("The saved checklist is out of date") == is_stale
+    }
+
+    app.type_text("q")
+    expect app.wait_for_exit(2s) is not none
+    expect app.terminal_output().contains("checklist.txt doesn't match the plan") == is_stale
+  })
+}
+
 test "following the saved checklist gives each area the time that the screen showed"
     with scenarios {
   scenarios.run(main, autostart: false, () => {

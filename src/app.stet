@@ -50,6 +50,15 @@ pub fn App.is_checklist_stale(self) -> Bool {
   @saved_checklists.any(saved => saved.value[..] != @checklist.value.bytes)
 }
 
+// Takes in what the checklist's file was found to hold, or none if it's missing. Finding one of the
+// expected versions settles nothing, since a failed save may not last.
+pub fn App.note_checklist_file(edit self, take found: List<u8>?) {
+  page = found else return @saved_checklists.clear()
+  if not @saved_checklists.any(saved => saved.value == page) {
+    @saved_checklists = [Frozen.of(page)]
+  }
+}
+
 fn App.set_plan(edit self, take plan: Plan) {
   @area = min(@area, max(plan.areas.size - 1, 0))
   @dip = min(@dip, plan.dips.size - 1)

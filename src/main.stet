@@ -19,6 +19,7 @@ Options is cli.Cli { folder as "FOLDER" }
 // How long the program has to finish after a signal such as SIGTERM.
 const time_to_stop = 5s
 const save_interval = 200ms
+const checklist_interval = 1s
 
 // Nothing is written unless the folder has been locked, and its plan read or found to be missing.
 claim before io.save(_, _, _) { folder.lock returned _ and folder.load_plan returned _ }
@@ -46,12 +47,19 @@ fn State.autosave(edit self, path: Path) {
   }
 }
 
+// Something else may have replaced or removed the file. If it can't be read, what's known stands.
+fn State.recheck_checklist(edit self, path: Path) {
+  found = folder.load_checklist(path) catch _ { return }
+  @app.note_checklist_file(found)
+}
+
 // Takes over the terminal, runs the view until it ends, and then puts the terminal back.
 fn run_on_screen(edit state: State, path: Path) -> ui.Ending {
   (ending, received) = terminal.full_screen(time_to_stop, screen => with ScreenIo = screen.io() {
     options = ui.Options { uses_mouse: false }
     ui.run(edit state, options, (edit draft, edit provider) => with ui.View = edit provider {
       draft.autosave(path)  // This comes first, so that the frame shows how it went.
+      if ui.every("checklist", checklist_interval) { draft.recheck_checklist(path) }
       view.show(edit draft.app, text => folder.save_checklist(path, text))
     })
   })
@@ -65,8 +73,8 @@ fn edit_plan(path: Path) -> u8 {
   _lock = folder.lock(path)
   loaded = folder.load_plan(path)
   var state = State { app: App.new(loaded), on_disk: [Frozen.of(loaded)] }
-  if folder.load_checklist(path) is some(saved) { state.app.saved_checklists = [Frozen.of(saved)] }
-  exit_code: u8 = match run_on_screen(edit state, path) {
+  state.app.note_checklist_file(folder.load_checklist(path))
+  var exit_code: u8 = match run_on_screen(edit state, path) {
     :quit => 0
     :interrupted => 130  // as a shell reports Ctrl-C
   } catch e {
@@ -76,10 +84,11 @@ fn edit_plan(path: Path) -> u8 {
   if state.has_changes() {
     state.save(path) catch e {
       Console.print(state.app.schedule.plan.to_json())
-      return io.report(1, "acid-bath: can't save the plan, so it's printed above: {e}")
+      exit_code = io.report(1, "acid-bath: can't save the plan, so it's printed above: {e}")
     }
   }
 
+  state.recheck_checklist(path)
   if state.app.is_checklist_stale() {
     io.print_error("acid-bath: checklist.txt doesn't match the plan. Run this again and press s.")
   }

@@ -49,8 +49,9 @@ pub fn show(edit app: App, save_checklist: fn(Str) fails io.Error) {
 }
 
 fn title_line(app: App) {
+  // This gets a row of its own, so that it can't hide an outdated checklist.
   if not app.save_problem.is_empty() {
-    return ui.label(app.save_problem, style: Style { color: :red, bold: true, reverse: true })
+    ui.label(app.save_problem, style: Style { color: :red, bold: true, reverse: true })
   }
 
   ui.row(() => {

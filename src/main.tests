@@ -187,6 +187,16 @@ test "a change is saved within 200 ms, even while she keeps typing" with scenari
   })
 }
 
+test "a change is saved before Ctrl-Z suspends the program" with scenarios {
+  scenarios.run(main, autostart: false, () => {
+    app = open_harbor()
+    app.type_text("x\x1a")
+    wait(1s)
+    power_loss()
+    expect saved_names() == ["Sea", "Boat", "Mast"]
+  })
+}
+
 test "a crash, a power cut or a bad disk during a save leaves whole files" with scenarios {
   scenarios.run(main, autostart: false, () => {
     app = open_harbor()

@@ -197,6 +197,17 @@ test "a change is saved before Ctrl-Z suspends the program" with scenarios {
   })
 }
 
+test "no control key keeps a change from being saved, on any page" with scenarios {
+  scenarios.run(main, autostart: false, () => {
+    app = open_harbor()
+    app.type_text("x" + each("", "a", "c"))
+    app.type_bytes([u8(each(0..32))])
+    wait(250ms)
+    power_loss()
+    expect saved_names() == ["Sea", "Boat", "Mast"]
+  })
+}
+
 test "a crash, a power cut or a bad disk during a save leaves whole files" with scenarios {
   scenarios.run(main, autostart: false, () => {
     app = open_harbor()

@@ -42,9 +42,17 @@ fn State.save(edit self, path: Path) {
 // A save that fails is shown, and tried again until it works.
 fn State.autosave(edit self, path: Path) {
   if not @has_changes() { return @app.save_problem.clear() }
-  if ui.every("save", save_interval) {
-    @save(path) catch e { @app.save_problem = "Your plan isn't saved: {e}" }
-  }
+  if ui.every("save", save_interval) { @save_or_show_problem(path) }
+
+  // Ctrl-Z goes on to suspend the program, and its timers with it.
+  ui.intercept_keys(event => {
+    if event is :key(:char('z'), :ctrl) { @save_or_show_problem(path) }
+    false
+  })
+}
+
+fn State.save_or_show_problem(edit self, path: Path) {
+  @save(path) catch e { @app.save_problem = "Your plan isn't saved: {e}" }
 }
 
 // Something else may have replaced or removed the file. If it can't be read, what's known stands.

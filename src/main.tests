@@ -192,6 +192,7 @@ test "a change is saved before Ctrl-Z suspends the program" with scenarios {
     app = open_harbor()
     app.type_text("x\x1a")
     wait(1s)
+    expect app.terminal_output().contains("\x1b[?1049l")  // This leaves the full screen.
     power_loss()
     expect saved_names() == ["Sea", "Boat", "Mast"]
   })

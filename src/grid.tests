@@ -1,6 +1,6 @@
 import ./desk { Desk, down, right, shows }
 import ./reading { read_table }
-import ./samples { Sketch, valley }
+import ./samples { Sketch, harbor, valley }
 
 // Every number and bar on the screen has to be that of the area and the dip that it's labeled with.
 fn expect_true_table(screen: Str, app: App) {
@@ -56,6 +56,15 @@ test "the longest times fit in the table" {
   var desk = Desk.new(plan)
   screen = desk.press(right.repeat(each(0..8)))
   expect_true_table(screen, desk.app)
+}
+
+test "a narrow screen doesn't show a dip of 10:15 as 1" {
+  var plan = harbor()
+  plan.set_dip(0, :fixed(615))
+  var desk = Desk.new(plan, 32, 24)
+  screen = desk.press("")
+  expect not shows(screen, "Gets 1 ")
+  expect shows(screen, "Too narrow for the table")
 }
 
 type Columns = Int where 50 <= it <= 120

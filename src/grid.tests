@@ -70,6 +70,23 @@ test "a narrow screen doesn't show a dip of 10:15 as 1" {
 type Columns = Int where 50 <= it <= 120
 type Rows = Int where 14 <= it <= 40
 
+type FewColumns = Int where 12 <= it < 50
+
+test "on a narrow screen, the table is true or else left out" (
+  sketch: Sketch,
+  columns: FewColumns,
+) {
+  var desk = Desk.new(sketch.plan(), columns, 18)
+  for keys in ["", down.repeat(13) + right.repeat(13)] {
+    screen = desk.press(keys)
+    if screen.contains("Too narrow") {
+      expect not screen.contains("Tone") and not screen.contains("━")
+    } else {
+      expect_true_table(screen, desk.app)
+    }
+  }
+}
+
 test "the table is true of any plan, on a screen of any usable size" (
   sketch: Sketch,
   columns: Columns,

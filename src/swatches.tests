@@ -125,3 +125,13 @@ test "the swatches are true once they've scrolled" { expect_true_grays(valley(),
 test "the swatches are true of any plan" (sketch: Sketch, is_tall: Bool) {
   expect_true_grays(sketch.plan(), if is_tall { 40 } else { 24 })
 }
+
+test "a patch's label is whole or else left out, at any width" {
+  var desk = Desk.new(valley(), each(10..=50), 24)
+  screen = desk.press(down.repeat(each(0, 8)))
+  patches = desk.app.schedule.plan.strip.patches
+  labels = List.filled_by(patches.size, tone => "{tone + 1}={clock(patches[tone])}")
+  var strip = Text(screen.lines()[1])
+  for mark in ["Strip", "░", "▒", "▓", "█", "‹", "›"] { strip = strip.replace(mark, " ") }
+  expect strip.words().all(word => labels.has(word))
+}

@@ -189,6 +189,11 @@ test "a saved checklist is marked when the plan moves on" {
   expect not shows(desk.press(each("s", "u")), "out of date")
 }
 
+test "that mark is whole on any screen that has room for it" {
+  var desk = Desk.new(harbor(), each(36..=60), 24)
+  expect shows(desk.press("s2"), "The saved checklist is out of date")
+}
+
 test "a short screen keeps the table" {
   var desk = Desk.new(harbor(), 60, each(14..40))
   expect shows(desk.press(""), "> Sky 1 0:30 0:30")

@@ -14,21 +14,42 @@ pub fn window(count: Int, room: Int, selected: Int) -> (Int, Int) {
   (first, first + shown)
 }
 
-pub fn draw(edit frame: Frame, app: App) {
-  (first, end) = window(app.schedule.plan.areas.size, frame.rows - header_rows, app.area)
-  left = draw_areas(edit frame, app, first, end)
-  draw_dips(edit frame, app, left + 2, first, end)
-}
+// How wide the table's columns are, so that their longest times fit.
+type Layout { name_width: Int, time_width: Int, dip_width: Int }
 
-// Returns the column after the last that it used.
-fn draw_areas(edit frame: Frame, app: App, first: Int, end: Int) -> Int {
+fn Layout.new(app: App, columns: Int) -> Layout {
   plan = app.schedule.plan
   longest_name = plan.areas.map(area => tui.display_width(area.name)).max() else 0
-  name_width = max(min(longest_name, frame.columns / 5), 6)
   longest_time = max(plan.strip.patches.last() else 0, app.schedule.times.max() else 0)
-  time_width = max(clock(longest_time).size, 6) + 1
-  tone_column = name_width + 3
-  gets_column = tone_column + 4 + time_width
+  longest_dip = app.schedule.lengths.max() else 0
+  Layout {
+    name_width: max(min(longest_name, columns / 5), 6),
+    time_width: max(clock(longest_time).size, 6) + 1,
+    dip_width: max(clock(longest_dip).size + 1, "Dip {plan.dips.size}".size) + 1,
+  }
+}
+
+fn Layout.tone_column(self) -> Int { @name_width + 3 }
+fn Layout.gets_column(self) -> Int { @tone_column() + 4 + @time_width }
+fn Layout.dips_column(self) -> Int { @gets_column() + @time_width + 2 }
+fn Layout.room_for_dips(self, columns: Int) -> Int { (columns - @dips_column() - 1) / @dip_width }
+
+pub fn draw(edit frame: Frame, app: App) {
+  layout = Layout.new(app, frame.columns)
+
+  // A time that's cut short would read as another time.
+  if layout.room_for_dips(frame.columns) < 1 {
+    return frame.put(0, 0, "Too narrow for the table", Style {})
+  }
+
+  (first, end) = window(app.schedule.plan.areas.size, frame.rows - header_rows, app.area)
+  draw_areas(edit frame, app, layout, first, end)
+  draw_dips(edit frame, app, layout, first, end)
+}
+
+fn draw_areas(edit frame: Frame, app: App, layout: Layout, first: Int, end: Int) {
+  plan = app.schedule.plan
+  (tone_column, time_width) = (layout.tone_column(), layout.time_width)
 
   if end - first < plan.areas.size {
     frame.put(2, 0, "{first + 1}-{end} of {plan.areas.size}", muted)
@@ -47,28 +68,25 @@ fn draw_areas(edit frame: Frame, app: App, first: Int, end: Int) -> Int {
     row = header_rows + index - first
     style = Style { bold: index == app.area }
     if index == app.area { frame.put(0, row, ">", style) }
-    frame.put(2, row, tui.truncate(area.name, name_width), style)
+    frame.put(2, row, tui.truncate(area.name, layout.name_width), style)
 
     target = clock(plan.target(index)).pad_start(time_width)
     frame.put(tone_column, row, "{area.tone + 1}".pad_start(4) + target, style)
 
     is_on_target = app.schedule.miss(index) == 0
     gets = clock(app.schedule.times[index]).pad_start(time_width)
-    frame.put(gets_column, row, gets, Style {
+    frame.put(layout.gets_column(), row, gets, Style {
       ..style,
       color: if is_on_target { :green } else { :yellow },
     })
   }
-
-  gets_column + time_width
 }
 
-fn draw_dips(edit frame: Frame, app: App, left: Int, first_area: Int, end_area: Int) {
+fn draw_dips(edit frame: Frame, app: App, layout: Layout, first_area: Int, end_area: Int) {
   plan = app.schedule.plan
   count = plan.dips.size
-  longest = app.schedule.lengths.max() else 0
-  width = max(clock(longest).size + 1, "Dip {count}".size) + 1
-  (first, end) = window(count, (frame.columns - left - 1) / width, app.dip)
+  (left, width) = (layout.dips_column(), layout.dip_width)
+  (first, end) = window(count, layout.room_for_dips(frame.columns), app.dip)
   if first > 0 { frame.put(left - 1, 0, "‹", Style { bold: true }) }
   if end < count {
     frame.put(left + (end - first) * width, 0, "›", Style { bold: true })

@@ -91,8 +91,11 @@ fn draw_strip(edit frame: Frame, app: App) {
 
   label_width = "{strip.patches.size}={clock(longest)}".size
   width = label_width + 4
+  room = (frame.columns - margin - 1) / width
+  if room < 1 { return }
+
   selected = if app.has_areas() { app.schedule.plan.areas[app.area].tone } else { 0 }
-  (first, end) = window(strip.patches.size, (frame.columns - margin - 1) / width, selected)
+  (first, end) = window(strip.patches.size, room, selected)
   mark_hidden(edit frame, 0, first > 0, end < strip.patches.size)
   for tone in first..end {
     column = margin + (tone - first) * width

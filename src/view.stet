@@ -54,13 +54,13 @@ fn title_line(app: App) {
     ui.label(app.save_problem, style: Style { color: :red, bold: true, reverse: true })
   }
 
-  ui.row(() => {
-    ui.label("Acid Bath Planner", style: Style { bold: true })
+  title = "Acid Bath Planner"
+  mark = if app.is_checklist_stale() { "The saved checklist is out of date" } else { "" }
+  ui.with_size(height: :fixed(1), (columns, _) => ui.row(() => {
+    if columns > title.size + mark.size { ui.label(title, style: Style { bold: true }) }
     ui.spacer()
-    if app.is_checklist_stale() {
-      ui.label("The saved checklist is out of date", style: Style { color: :yellow })
-    }
-  })
+    ui.label(mark, style: Style { color: :yellow })
+  }))
 }
 
 fn planner(edit app: App, rows: Size) {

@@ -3,6 +3,8 @@
 ## Open questions about the spec
 - **Is a tie a problem too?** The spec names a darker area that gets *less* time than a lighter one. When the order is at fault, the best lengths often give the two the *same* time, which spoils the print as well. So ties are named too, in different words.
 - **Can an area be opened twice?** Here each area is drawn once and varnished at most once. Lines drawn through the varnish later are new lines with a time of their own, so they're another area.
+- **Should an area that's already spoiled pull the others off target?** Today it does, since they share the miss. Sky (30 s) lies open in dips 1 and 2, and Boat (4 min) in dip 2 alone. If dip 1 is fixed at 2 min, Boat gets 44 s, and once Sky is out by more than a hundredfold, Boat gets no time at all. The alternative is to give up on Sky, and meet Boat's target.
+- **Should a large miss get a warning?** Only the wrong order does. An area that gets 30 min for a target of 30 s, and is out of order with no other, shows only in its swatch, the table and the foot of the checklist.
 
 ## Rules that must always hold
 1. An area's time is exactly the sum of the dips during which it lay open.
@@ -11,13 +13,13 @@
 4. If I follow the checklist, each area is bitten for the time that the screen showed.
 5. If some dip lengths would give every area its target, the proposed ones do.
 6. A length that I fixed myself is never changed for me.
-7. My plan isn't lost: it's saved as I work, and a file that can't be read is never overwritten.
+7. My plan isn't lost: it's saved as I work, and a plan.json that can't be read, or that something else has changed, is never overwritten.
 
 ## Other rules
 - Times are whole seconds, up to 2^32 - 1, and are typed as `1:30`, `90s` or `4m`. A bare number other than 0 is refused, since its unit would be a guess.
 - A test strip is the total time of each patch. The times have to be above 0 and to rise.
 - When the strip changes, areas keep their tone numbers. A strip that's too short for a tone in use is refused.
-- Two areas can't share a name, even in different case.
+- Two areas can't share a name, even in different case. Names that differ only in the spaces inside them, or in an invisible character, count as different.
 - A new area has the lightest tone and is open throughout. A new dip has the same areas open as the one before it.
 - Moving an area's drawing past its varnishing, or the other way, pushes the other step along. A dip that's an area's only one can't be removed.
 - When targets conflict, the areas involved share the miss as a ratio: targets of 1 and 4 minutes in one dip get about 2. A miss of more than a hundredfold isn't shared evenly.

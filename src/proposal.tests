@@ -30,6 +30,35 @@ test "the other dips make up for one that she fixed" {
   expect dip_lengths(plan) == [45, 75, 120]
 }
 
+const four_tones = "30s 1m 2m 4m"
+
+fn with_first_dip(take plan: Plan, length: Int) -> Plan {
+  plan.set_dip(0, :fixed(length))
+  plan
+}
+
+test "an overbitten area doesn't spoil the rest" {
+  plan = plan_of(four_tones, 3, [("Boat", 4, 1, 3), ("Sea", 3, 2, 3), ("Sky", 1, 3, 3)])
+  expect dip_lengths(with_first_dip(plan, 600)) == [600, 90, 30]
+}
+
+test "it makes no difference how badly it's overbitten" {
+  plan = plan_of(four_tones, 2, [("Sky", 1, 1, 2), ("Boat", 4, 2, 2)])
+  first = each(120, 3600)
+  expect dip_lengths(with_first_dip(plan, first)) == [first, 240]
+}
+
+test "an overbitten area is spared before a later dip is" {
+  plan = plan_of(four_tones, 3, [("Sky", 1, 1, 2), ("Boat", 4, 2, 3)])
+  expect dip_lengths(with_first_dip(plan, 120)) == [120, 0, 240]
+}
+
+test "an area is overbitten a second past its target, and not at it" {
+  plan = plan_of(four_tones, 2, [("Boat", 4, 1, 2), ("Sky", 1, 2, 2)])
+  expect dip_lengths(with_first_dip(plan, 241)) == [241, 30]
+  expect dip_lengths(with_first_dip(plan, 240)) == [240, 27]
+}
+
 test "the longest and the shortest times can meet" {
   plan = plan_of("1s 4294967295s", 2, [("Sky", 1, 1, 1), ("Boat", 2, 1, 2)])
   expect dip_lengths(plan) == [1, 4294967294]

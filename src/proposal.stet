@@ -5,14 +5,21 @@
 // targets that can all be met are met exactly, and areas that pull against each other share the
 // miss. Misses are measured as ratios, since 10 seconds ruin a pale tone and don't show in a dark
 // one.
-import ./plan { Plan }
+import ./plan { Area, Plan }
 
 part proofs/proposal
 
 // A slack is how far a time may be from its target, in thousandths of the shorter of the two.
 const widest_slack = 99_000
 
-// Whether these lengths keep the ones that she fixed, and give every area its target.
+// Whether the dips that she fixed add up to more than the area's target by themselves.
+pub spec fn is_overbitten(plan: Plan, area: Area) -> Bool {
+  dips = plan.dips[area.first_dip..area.last_dip + 1]
+  dips.sum(dip => if dip is :fixed(length) { length } else { 0 }) > plan.strip.patches[area.tone]
+}
+
+// Whether these lengths keep the ones that she fixed, and give every area its target unless it's
+// overbitten.
 pub spec fn meets_targets(plan: Plan, lengths: [Int]) -> Bool {
   lengths.size == plan.dips.size
     and every length in lengths { length >= 0 }
@@ -20,7 +27,8 @@ pub spec fn meets_targets(plan: Plan, lengths: [Int]) -> Bool {
       if plan.dips[dip] is :fixed(length) { lengths[dip] == length }
     }
     and every area in plan.areas {
-      lengths[area.first_dip..area.last_dip + 1].sum() == plan.strip.patches[area.tone]
+      is_overbitten(plan, area)
+        or lengths[area.first_dip..area.last_dip + 1].sum() == plan.strip.patches[area.tone]
     }
 }
 
@@ -33,7 +41,7 @@ pub fn dip_lengths(plan: Plan) -> List<Int> {
     if plan.dips[dip] is :fixed(length) { result[dip] == length }
   }
 
-  // If any lengths would give every area its target, these do.
+  // If any lengths would give every area that isn't overbitten its target, these do.
   claim every other: List<Int> {
     if meets_targets(plan, other) { meets_targets(plan, result) }
   }

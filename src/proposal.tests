@@ -1,5 +1,5 @@
 import random
-import ./samples { harbor, plan_of }
+import ./samples { Sketch, harbor, plan_of }
 
 test "a good order gets exact lengths" { expect dip_lengths(harbor()) == [30, 90, 120] }
 
@@ -142,5 +142,70 @@ test "no other lengths do better, by a search of them all" (areas: [(Third, Thir
 
     // No area can get closer unless another gets further.
     expect other == ours or [0, 1, 2, 3].any(index => other[index] > ours[index])
+  }
+}
+
+fn time_of(area: Area, lengths: [Int]) -> Int { lengths[area.first_dip..area.last_dip + 1].sum() }
+
+// The areas that get too much even if no proposed dip has any time.
+fn past_saving(plan: Plan) -> List<Area> {
+  shortest = plan.dips.map(dip => if dip is :fixed(length) { Int(length) } else { 0 })
+  plan.areas.filter(area => time_of(area, shortest) > plan.strip.patches[area.tone])
+}
+
+test "the other areas get what they would if the overbitten ones weren't there" (sketch: Sketch) {
+  plan = sketch.plan()
+  spoiled = past_saving(plan)
+  var without = copy plan
+  for index, area in reverse plan.areas {
+    if spoiled.has(area) { without.remove_area(index) }
+  }
+
+  (ours, theirs) = (dip_lengths(plan), dip_lengths(without))
+  for area in without.areas { expect time_of(area, ours) == time_of(area, theirs) }
+}
+
+// All the lengths that keep the fixed ones, with none of the rest above `longest`.
+fn all_lengths(plan: Plan, longest: Int) -> List<List<Int>> {
+  var found: List<List<Int>> = [[]]
+  for dip in plan.dips {
+    choices = match dip {
+      :fixed(length) => List.filled(1, Int(length))
+      :proposed => List.filled_by(longest + 1, length => length)
+    }
+
+    found = found.flat_map(front => choices.map(length => front + [length]))
+  }
+
+  found
+}
+
+type Quarter = Int where 0 <= it < 4
+type Short = Int where 0 <= it <= 12
+
+test "overbitten areas get the least that's left, and then later dips do, by a search" (
+  areas: [(Third, Quarter, Quarter); 4],
+  fixed: [(Quarter, Short); 2],
+) {
+  var plan = plan_of("2s 5s 9s", 4, [])
+  for index, (tone, a, b) in areas {
+    plan.add_area("{index}")
+    plan.set_tone(index, tone - 1)
+    plan.draw_before(index, min(a, b))
+    plan.varnish_after(index, max(a, b))
+  }
+
+  for (dip, length) in fixed { plan.set_dip(dip, :fixed(length)) }
+
+  spoiled = past_saving(plan)
+  rest = plan.areas.filter(area => not spoiled.has(area))
+  ours = dip_lengths(plan)
+  for other in all_lengths(plan, 9) {
+    if rest.any(area => time_of(area, other) != time_of(area, ours)) { continue }
+
+    // One overbitten area can get less only if another gets more.
+    if spoiled.any(area => time_of(area, other) > time_of(area, ours)) { continue }
+    expect spoiled.all(area => time_of(area, other) == time_of(area, ours))
+    expect ours.reversed() <= other.reversed()
   }
 }

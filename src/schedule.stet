@@ -13,10 +13,12 @@ pub type Schedule {
     if @plan.dips[dip] is :fixed(length) { @lengths[dip] == length }
   }
   claim every index in 0..@times.size { @times[index] == open_time(@plan.areas[index], @lengths) }
-  // If any lengths would give every area its target, it gets it.
+  // If any lengths would give every area that isn't overbitten its target, each of those gets it.
   claim every other: List<Int> {
     if proposal.meets_targets(@plan, other) {
-      every index, area in @plan.areas { @times[index] == @plan.strip.patches[area.tone] }
+      every index, area in @plan.areas {
+        proposal.is_overbitten(@plan, area) or @times[index] == @plan.strip.patches[area.tone]
+      }
     }
   }
 

@@ -174,3 +174,15 @@ proof fn settled_lengths_meet_targets(most: [List<Int>], plan: Plan, lengths: [I
     held_lengths_add_up(most, lengths, area.first_dip, area.last_dip + 1)
   }
 }
+
+// Only an area that's past saving is given up on. So if some lengths meet every target, no area is
+// overbitten, and the proposal meets them all too.
+pub proof fn overbitten_is_past_saving(plan: Plan, lengths: [Int]) {
+  require meets_targets(plan, lengths)
+
+  claim every area in plan.areas {
+    if is_overbitten(plan, area) {
+      lengths[area.first_dip..area.last_dip + 1].sum() > plan.strip.patches[area.tone]
+    }
+  }
+}

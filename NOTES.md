@@ -1,9 +1,7 @@
 # Notes
 
 ## Open questions about the spec
-- **Is a tie a problem too?** The spec names a darker area that gets *less* time than a lighter one. When the order is at fault, the best lengths often give the two the *same* time, which spoils the print as well. So ties are named too, in different words.
-- **Can an area be opened twice?** Here each area is drawn once and varnished at most once. Lines drawn through the varnish later are new lines with a time of their own, so they're another area.
-- **Should an area that's already spoiled pull the others off target?** Today it does, since they share the miss. Sky (30 s) lies open in dips 1 and 2, and Boat (4 min) in dip 2 alone. If dip 1 is fixed at 2 min, Boat gets 44 s, and once Sky is out by more than a hundredfold, Boat gets no time at all. The alternative is to give up on Sky, and meet Boat's target.
+- **Which of two overbitten areas is spared, if one of them has to get more?** Today the upper row is. Sky lies open in dips 1 and 2, Boat in 2 and 3, and Sand in 3 and 4. If fixed dips 1 and 4 overbite Sky and Sand, Boat's time has to fall on one of them. The alternatives are to share it, or to make the total least. It can't arise while the fixed dips all come before the proposed ones.
 - **Should a large miss get a warning?** Only the wrong order does. An area that gets 30 min for a target of 30 s, and is out of order with no other, shows only in its swatch, the table and the foot of the checklist.
 
 ## Rules that must always hold
@@ -11,7 +9,7 @@
 2. A proposed dip length is never negative.
 3. When a darker area gets less time than a lighter one, both are named.
 4. If I follow the checklist, each area is bitten for the time that the screen showed.
-5. If some dip lengths would give every area its target, the proposed ones do.
+5. If some lengths that keep my fixed ones would give every area that isn't overbitten its target, the proposed ones do. An area is overbitten when its fixed dips alone add up to more than its target.
 6. A length that I fixed myself is never changed for me.
 7. My plan isn't lost: it's saved as I work, and a plan.json that can't be read, or that something else has changed, is never overwritten.
 
@@ -20,10 +18,13 @@
 - A test strip is the total time of each patch. The times have to be above 0 and to rise.
 - When the strip changes, areas keep their tone numbers. A strip that's too short for a tone in use is refused.
 - Two areas can't share a name, even in different case. Names that differ only in the spaces inside them, or in an invisible character, count as different.
+- An area is drawn once and varnished at most once. Lines drawn through the varnish later are another area.
+- A darker area that gets the same time as a lighter one is named too, in different words.
 - A new area has the lightest tone and is open throughout. A new dip has the same areas open as the one before it.
 - Moving an area's drawing past its varnishing, or the other way, pushes the other step along. A dip that's an area's only one can't be removed.
-- When targets conflict, the areas involved share the miss as a ratio: targets of 1 and 4 minutes in one dip get about 2. A miss of more than a hundredfold isn't shared evenly.
-- Where lengths are still free, later dips get as little as they can. A dip of no time stays on the checklist for its drawing and varnishing, and says to keep the plate out of the bath.
+- When targets conflict, the areas involved that aren't overbitten share the miss as a ratio: targets of 1 and 4 minutes in one dip get about 2. A miss of more than a hundredfold isn't shared evenly.
+- An overbitten area still shows its true target and time, and counts in the warnings.
+- Where lengths are still free, overbitten areas get as little more as they can, and only then do later dips. A dip of no time stays on the checklist for its drawing and varnishing, and says to keep the plate out of the bath.
 - The planner has three rows for warnings, and counts them all. The rest are named on the checklist page, which `c` opens.
 - A screen that's too narrow for the table's times and one dip says so in place of the table. That takes about 40 columns.
 - A checklist can be saved in spite of warnings, and then begins with them. It's written only by `s`, which replaces the old one. If the saved one no longer matches the plan, the screen says so, and so does a message at exit. The file is read again every second, in case something else has changed it. A save that fails may still have replaced it, so it then counts as out of date unless both versions match the plan.

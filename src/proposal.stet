@@ -4,7 +4,8 @@
 // a little at a time, to nothing. A range stops shrinking where the order leaves it no choice. So
 // targets that can all be met are met exactly, and areas that pull against each other share the
 // miss. Misses are measured as ratios, since 10 seconds ruin a pale tone and don't show in a dark
-// one.
+// one. An area that's overbitten is past saving, so it has no range, and no say until the rest are
+// settled.
 import ./plan { Area, Plan }
 
 part proofs/proposal
@@ -46,6 +47,7 @@ pub fn dip_lengths(plan: Plan) -> List<Int> {
     if meets_targets(plan, other) { meets_targets(plan, result) }
   }
 
+  is_given_up = plan.areas.map(area => is_past_saving(plan, area))
   var bounds = Bounds.new(plan), slack = widest_slack
   loop {
     decreases slack
@@ -55,6 +57,7 @@ pub fn dip_lengths(plan: Plan) -> List<Int> {
       invariant holds_fixed(bounds.most, plan) and allows_exact(bounds.most, plan)
       invariant if slack == 0 and is_reachable(plan) { holds_targets(bounds.most, plan, index) }
 
+      if is_given_up[index] { continue }
       target = plan.target(index)
       low = (target * 1000).ceil_div(1000 + slack)
       high = target * (1000 + slack) / 1000
@@ -68,7 +71,15 @@ pub fn dip_lengths(plan: Plan) -> List<Int> {
     slack = slack * 19 / 20
   }
 
-  // Where there's still a choice, the later dips get as little as they can.
+  // Where there's still a choice, the overbitten areas get as little as they can.
+  for index, area in plan.areas {
+    invariant holds_fixed(bounds.most, plan)
+    invariant if is_reachable(plan) { holds_targets(bounds.most, plan, plan.areas.size) }
+
+    if is_given_up[index] { bounds.narrow(area.first_dip, area.last_dip + 1, 0, 0) }
+  }
+
+  // And after them, the later dips do.
   for dip in reverse 0..plan.dips.size {
     invariant holds_fixed(bounds.most, plan)
     invariant if is_reachable(plan) { holds_targets(bounds.most, plan, plan.areas.size) }
@@ -92,6 +103,17 @@ pub fn dip_lengths(plan: Plan) -> List<Int> {
   }
 
   lengths
+}
+
+fn is_past_saving(plan: Plan, area: Area) -> Bool {
+  claim result == is_overbitten(plan, area)
+
+  var total = 0
+  for dip in plan.dips[area.first_dip..area.last_dip + 1] {
+    if dip is :fixed(length) { total += length }
+  }
+
+  total > plan.strip.patches[area.tone]
 }
 
 // What the lengths may still be. Gap 0 is before the first dip, and gap n is after the nth.

@@ -53,6 +53,14 @@ test "an overbitten area is spared before a later dip is" {
   expect dip_lengths(with_first_dip(plan, 120)) == [120, 0, 240]
 }
 
+test "if one of two overbitten areas has to get more, the upper row is spared" {
+  areas = [("Sky", 1, 1, 2), ("Boat", 4, 2, 3), ("Sand", 1, 3, 4)]
+  is_sky_first = each(true, false)
+  var plan = plan_of(four_tones, 4, if is_sky_first { areas[..] } else { areas.reversed() })
+  for dip in [0, 3] { plan.set_dip(dip, :fixed(60)) }
+  expect dip_lengths(plan) == if is_sky_first { [60, 0, 240, 60] } else { [60, 240, 0, 60] }
+}
+
 test "an area is overbitten a second past its target, and not at it" {
   plan = plan_of(four_tones, 2, [("Boat", 4, 1, 2), ("Sky", 1, 2, 2)])
   expect dip_lengths(with_first_dip(plan, 241)) == [241, 30]

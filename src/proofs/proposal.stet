@@ -1,4 +1,5 @@
-// Why the proposal meets every target whenever some lengths could.
+// Why the proposal meets every target whenever some lengths could. Overbitten areas are left out
+// throughout, and their turn only narrows bounds that already hold the rest.
 //
 // Suppose that some timing is exact. The first bounds allow it, and it's inside every range that
 // they're narrowed to, so they go on allowing it. No range is cut short, then, and the last one
@@ -13,11 +14,14 @@ spec fn time_between(timing: Timing, from: Int, to: Int) -> Int {
   (timing.gaps.get(to) else 0) - (timing.gaps.get(from) else 0)
 }
 
+// Whether the dip bites an area that can still be saved.
 spec fn is_used(plan: Plan, dip: Int) -> Bool {
-  any area in plan.areas { area.first_dip <= dip <= area.last_dip }
+  any area in plan.areas {
+    area.first_dip <= dip <= area.last_dip and not is_overbitten(plan, area)
+  }
 }
 
-// It keeps her lengths, meets every target, and gives no time to a proposed dip that bites nothing.
+// It keeps her lengths, meets every target, and gives no time to a proposed dip that isn't used.
 spec fn is_exact(timing: Timing, plan: Plan) -> Bool {
   every to in 0..=plan.dips.size {
     every from in 0..=to { time_between(timing, from, to) >= 0 }
@@ -29,7 +33,8 @@ spec fn is_exact(timing: Timing, plan: Plan) -> Bool {
       }
     }
     and every area in plan.areas {
-      time_between(timing, area.first_dip, area.last_dip + 1) == plan.strip.patches[area.tone]
+      is_overbitten(plan, area)
+        or time_between(timing, area.first_dip, area.last_dip + 1) == plan.strip.patches[area.tone]
     }
 }
 
@@ -93,7 +98,8 @@ spec fn holds_fixed(most: [List<Int>], plan: Plan) -> Bool {
 spec fn holds_targets(most: [List<Int>], plan: Plan, count: Int) -> Bool {
   every index in 0..min(count, plan.areas.size) {
     area = plan.areas[index]
-    holds(most, area.first_dip, area.last_dip + 1, plan.strip.patches[area.tone])
+    is_overbitten(plan, area)
+      or holds(most, area.first_dip, area.last_dip + 1, plan.strip.patches[area.tone])
   }
 }
 
@@ -133,7 +139,7 @@ proof fn limiting_keeps_closed(
   claim is_closed(most)
 }
 
-// The time in the first `gap` dips, leaving out the proposed ones that bite nothing.
+// The time in the first `gap` dips, leaving out the proposed ones that aren't used.
 spec fn useful_time(plan: Plan, lengths: [Int], gap: Int) -> Int {
   if gap <= 0 { return 0 }
   is_useful = plan.dips.get(gap - 1) is some(:fixed(_)) or is_used(plan, gap - 1)
@@ -169,7 +175,8 @@ proof fn settled_lengths_meet_targets(most: [List<Int>], plan: Plan, lengths: [I
   require holds_targets(most, plan, plan.areas.size)
 
   claim every area in plan.areas {
-    lengths[area.first_dip..area.last_dip + 1].sum() == plan.strip.patches[area.tone]
+    is_overbitten(plan, area)
+      or lengths[area.first_dip..area.last_dip + 1].sum() == plan.strip.patches[area.tone]
   } by {
     held_lengths_add_up(most, lengths, area.first_dip, area.last_dip + 1)
   }

@@ -33,3 +33,10 @@ test "every lighter area is named, and ties come last" {
     "Sea should be darker than Sky and Sand, but gets the same time (1 min).",
   ]
 }
+
+test "a name that's part of another is still given" {
+  var plan = plan_of("30s 1m 2m 4m", 1, [("Seagull", 1, 1, 1), ("Sea", 1, 1, 1), ("Boat", 4, 1, 1)])
+  plan.set_dip(0, :fixed(60))
+  expect messages(plan)
+    == ["Boat should be darker than Seagull and Sea, but gets the same time (1 min)."]
+}

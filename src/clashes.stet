@@ -1,6 +1,7 @@
 // Finds and names the areas that would print in the wrong order of darkness.
+import ./plan { Area }
 import ./schedule { Schedule }
-import ./proofs/joining { joined_has_each, keeps_parts }
+import ./proofs/joining { is_list_of, joined_has_each, joined_is_list, keeps_parts }
 import ./times
 
 // An area that's meant to be darker than some others, but gets less time than they do, or the same.
@@ -67,6 +68,19 @@ pub spec fn names_both(warning: [u8], darker: [u8], lighter: [u8]) -> Bool {
   warning.starts_with(opening) and warning[opening.size..].contains(lighter)
 }
 
+// Whether the warning names the clash's darker area, and then just its lighter ones.
+pub spec fn names_all(warning: [u8], clash: Clash, areas: [Area]) -> Bool {
+  opening = name_at(areas, clash.darker).bytes + " should be darker than ".bytes
+  any list: List<u8> {
+    is_list_of(list, clash.lighter.map(light => name_at(areas, light)))
+      and warning.starts_with(opening + list + ", but gets ".bytes)
+  }
+}
+
+spec fn name_at(areas: [Area], index: Size) -> Text {
+  if index < areas.size { areas[index].name } else { "" }
+}
+
 // A sentence for each clash, with the ties last.
 pub fn warnings(schedule: Schedule) -> List<Text> {
   spec areas = schedule.plan.areas
@@ -80,6 +94,11 @@ pub fn warnings(schedule: Schedule) -> List<Text> {
     }
   }
 
+  // No other name stands in for one of them.
+  claim every clash in find(schedule, is_tie: false) + find(schedule, is_tie: true) {
+    any warning in result { names_all(warning, clash, areas) }
+  }
+
   found = find(schedule, is_tie: false) + find(schedule, is_tie: true)
   found.map(clash => clash.message(schedule))
 }
@@ -87,6 +106,7 @@ pub fn warnings(schedule: Schedule) -> List<Text> {
 fn Clash.message(self, schedule: Schedule) -> Text {
   spec areas = schedule.plan.areas
   claim every light in @lighter { names_both(result, areas[@darker].name, areas[light].name) }
+  claim names_all(result, self, areas)
 
   darker = schedule.plan.areas[@darker].name
   lighter = list_in_words(@lighter.map(area => Text(schedule.plan.areas[area].name)))
@@ -98,11 +118,13 @@ fn Clash.message(self, schedule: Schedule) -> Text {
 fn list_in_words(names: [Text]) -> Text {
   require not names.is_empty()
   claim every name in names { result.contains(name) }
+  claim is_list_of(result, names)
 
   last = names.size - 1
   if last == 0 { return names[0] }
   others = names[..last].join(", ")
   proof joined_has_each(names[..last], ", ")
+  proof joined_is_list(names[..last])
   proof keeps_parts(others + " and ", names[last])
   "{others} and {names[last]}"
 }

@@ -40,3 +40,16 @@ test "a name that's part of another is still given" {
   expect messages(plan)
     == ["Boat should be darker than Seagull and Sea, but gets the same time (1 min)."]
 }
+
+test "each name has its own place in the list, whichever others it's part of" {
+  pool = ["Sea", "Seagull", "Open Sea", "Sea and Sky", "Sky, Sea", "and", "Boa"]
+  (a, b, c) = (each(pool), each(pool), each(pool))
+  if a == b or b == c or a == c { return }
+
+  (names, listed): (List<Str>, Text) =
+    each(([a], "{a}"), ([a, b], "{a} and {b}"), ([a, b, c], "{a}, {b} and {c}"))
+  var plan = plan_of("1m 4m", 1, [("Boat", 2, 1, 1)])
+  for name in names { plan.add_area(name) }
+  plan.set_dip(0, :fixed(60))
+  expect messages(plan) == ["Boat should be darker than {listed}, but gets the same time (1 min)."]
+}

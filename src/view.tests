@@ -181,6 +181,23 @@ test "the planner has the first three warnings, and counts them all" {
   expect read_pairs(screen) == pairs_out_of_order(desk.app).filter(pair => pair.darker != "E")
 }
 
+test "a large miss is on the planner, on the checklist page and in the saved checklist" {
+  var desk = Desk.new(plan_of("30s 1m 2m 4m", 1, [("Boat", 4, 1, 1)]))
+  warning = "! Boat gets 2 min 59 s, but its target is 4 min."
+  screen = desk.press("f2:59\rs")
+  expect shows(screen, "1 warning (c") and shows(screen, warning)
+  expect shows(desk.press("c"), warning)
+  expect desk.saved.starts_with("ETCHING CHECKLIST\n\nBefore you start\n  {warning}\n\nDip 1")
+}
+
+test "an overbitten area shows its true target and time" {
+  areas = [("Boat", 4, 1, 3), ("Sea", 3, 2, 3), ("Sky", 1, 3, 3)]
+  var desk = Desk.new(plan_of("30s 1m 2m 4m", 3, areas))
+  screen = desk.press("f10m\r")
+  expect shows(screen, "10:00* 1:30 0:30 > Boat 4 4:00 12:00")
+  expect shows(screen, "Sea 3 2:00 2:00") and shows(screen, "Sky 1 0:30 0:30")
+}
+
 test "a saved checklist is marked when the plan moves on" {
   var desk = Desk.new(harbor())
   expect not shows(desk.press("2"), "out of date")

@@ -84,6 +84,7 @@ spec fn name_at(areas: [Area], index: Size) -> Text {
 // A sentence for each clash, with the ties last.
 pub fn warnings(schedule: Schedule) -> List<Text> {
   spec areas = schedule.plan.areas
+  spec clashes = find(schedule, is_tie: false) + find(schedule, is_tie: true)
 
   // Both areas are named, in one sentence, whenever the darker doesn't get more time.
   claim every dark in 0..areas.size {
@@ -95,8 +96,20 @@ pub fn warnings(schedule: Schedule) -> List<Text> {
   }
 
   // No other name stands in for one of them.
-  claim every clash in find(schedule, is_tie: false) + find(schedule, is_tie: true) {
+  claim every clash in clashes {
     any warning in result { names_all(warning, clash, areas) }
+  }
+
+  // An area that misses its target by more than a quarter is named, in a clash or by itself.
+  claim every index, area in areas {
+    time = schedule.times[index]
+    target = schedule.plan.strip.patches[area.tone]
+    if 4 * time < 3 * target or 4 * time > 5 * target {
+      any clash in clashes { clash.darker == index or clash.lighter.has(index) }
+        or result.has(
+          "{area.name} gets {times.in_words(time)}, but its target is {times.in_words(target)}."
+        )
+    }
   }
 
   found = find(schedule, is_tie: false) + find(schedule, is_tie: true)

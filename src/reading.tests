@@ -67,19 +67,31 @@ pub fn read_table(screen: Str) -> Table {
 
 pub data Pair { darker: Text, lighter: Text, is_tie: Bool }
 
-// Returns the pairs that the warnings name, however their lines were wrapped.
-pub fn read_pairs(page: Str) -> List<Pair> {
-  var pairs = List<Pair>()
+pub data Miss { name: Text, gets: Int, target: Int }
+
+pub data Warnings { pairs: List<Pair> = [], misses: List<Miss> = [] }
+
+// Returns what the warnings name, however their lines were wrapped. The misses have to come last.
+pub fn read_warnings(page: Str) -> Warnings {
+  var found = Warnings {}
   words = page.words().list().join(" ")
-  for warning in words.split_text("! ").list()[1..] {
+  for onward in words.split_text("! ").list()[1..] {
+    (warning, some(_)) = onward.cut('.') else panic("{onward} is cut off")
+    if warning.cut_text(", but its target is ") is (front, some(target)) {
+      (name, some(gets)) = front.cut_text(" gets ") else panic("{warning}?")
+      found.misses.push(Miss { name, gets: seconds_in(gets), target: seconds_in(target) })
+      continue
+    }
+
+    expect found.misses.is_empty()
     (darker, some(rest)) = warning.cut_text(" should be darker than ") else panic("{warning}?")
-    (names, some(outcome)) = rest.cut_text(", but gets ") else panic("{warning} is cut off")
+    (names, some(outcome)) = rest.cut_text(", but gets ") else panic("{warning}?")
     for lighter in names.replace(" and ", ", ").split_text(", ") {
-      pairs.push(Pair { darker, lighter, is_tie: outcome.starts_with("the same time") })
+      found.pairs.push(Pair { darker, lighter, is_tie: outcome.starts_with("the same time") })
     }
   }
 
-  pairs
+  found
 }
 
 // Reads a time such as 1 min 30 s.

@@ -1,6 +1,6 @@
 import ./desk { Desk, down, erase_line, escape, left, right, shows, up }
 import ./plan { Plan }
-import ./reading { Pair, read_pairs }
+import ./reading { Miss, Pair, Warnings, read_warnings }
 import ./samples { Sketch, harbor, plan_of, valley }
 
 test "a new plan asks for the strip, and then takes areas and their tones" {
@@ -140,28 +140,49 @@ fn pairs_out_of_order(app: App) -> List<Pair> {
   pairs
 }
 
-fn expect_every_pair_named(edit desk: Desk) {
+// The areas that are more than a quarter out and in none of those pairs, from the lengths alone.
+fn other_large_misses(app: App, pairs: [Pair]) -> List<Miss> {
+  plan = app.schedule.plan
+  plan.areas.filter_map(area => {
+    if pairs.any(pair => pair.darker == area.name or pair.lighter == area.name) { return none }
+    gets = app.schedule.lengths[area.first_dip..area.last_dip + 1].sum()
+    target = plan.strip.patches[area.tone]
+    if 75 * target <= 100 * gets <= 125 * target { return none }
+    Miss { name: area.name, gets, target }
+  })
+}
+
+fn expect_every_warning(edit desk: Desk) {
   screen = desk.press("s")
   pairs = pairs_out_of_order(desk.app)
-  expect read_pairs(desk.saved) == pairs
-  expect shows(screen, "c shows the full text") == not pairs.is_empty()
+  misses = other_large_misses(desk.app, pairs)
+  expect read_warnings(desk.saved) == Warnings { pairs, misses }
+
+  count = Set.of(pairs.map(pair => (pair.darker, pair.is_tie))).size + misses.size
+  expect shows(screen, "c shows the full text") == (count > 0)
+  if count > 0 {
+    expect shows(screen, " {count.with_noun("warning", "warnings")} (c shows")
+  }
+
   if pairs.first() is some(first) {
     expect shows(screen, "! {first.darker} should be darker than {first.lighter}")
+  } else {
+    expect read_warnings(screen).misses == misses.first_items(3)
   }
 
   page = desk.read_checklist()
-  expect read_pairs(page) == pairs
+  expect read_warnings(page) == Warnings { pairs, misses }
   expect page.words().list() == desk.saved.words().list()
 }
 
-test "after any edit, every pair is named on the screen and in the saved checklist" (
+test "after any edit, every pair and large miss is named on the screen and in the saved checklist" (
   sketch: Sketch,
   edits: [u8; 3],
 ) {
   var desk = Desk.new(sketch.plan())
   keys = ["1", "5", "9", "d", "v", "n", "X", "x", "u", "p", "f0\r", "rZ\r{escape}", down, right]
   for choice in edits { _ = desk.press(keys[choice % keys.size]) }
-  expect_every_pair_named(edit desk)
+  expect_every_warning(edit desk)
 }
 
 test "a warning that's taller than the screen can still be read to its end" {
@@ -169,7 +190,7 @@ test "a warning that's taller than the screen can still be read to its end" {
   for number in 1..=40 { plan.add_area("The crest of wave {number}") }
   var desk = Desk.new(plan, each(60, 80), 14)
   expect pairs_out_of_order(desk.app).size == 40
-  expect_every_pair_named(edit desk)
+  expect_every_warning(edit desk)
 }
 
 test "the planner has the first three warnings, and counts them all" {
@@ -178,7 +199,8 @@ test "the planner has the first three warnings, and counts them all" {
   var desk = Desk.new(plan_of("1m 2m 3m 4m 5m", 1, areas[..count]))
   screen = desk.press("")
   expect shows(screen, "{count - 1} warning")
-  expect read_pairs(screen) == pairs_out_of_order(desk.app).filter(pair => pair.darker != "E")
+  expect read_warnings(screen)
+    == Warnings { pairs: pairs_out_of_order(desk.app).filter(pair => pair.darker != "E") }
 }
 
 test "a large miss is on the planner, on the checklist page and in the saved checklist" {

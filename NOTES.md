@@ -2,7 +2,6 @@
 
 ## Open questions about the spec
 - **Which of two overbitten areas is spared, if one of them has to get more?** Today the upper row is. Sky lies open in dips 1 and 2, Boat in 2 and 3, and Sand in 3 and 4. If fixed dips 1 and 4 overbite Sky and Sand, Boat's time has to fall on one of them. The alternatives are to share it, or to make the total least. It can't arise while the fixed dips all come before the proposed ones.
-- **Should a large miss get a warning?** Only the wrong order does. An area that gets 30 min for a target of 30 s, and is out of order with no other, shows only in its swatch, the table and the foot of the checklist.
 
 ## Rules that must always hold
 1. An area's time is exactly the sum of the dips during which it lay open.
@@ -12,6 +11,7 @@
 5. If some lengths that keep my fixed ones would give every area that isn't overbitten its target, the proposed ones do. An area is overbitten when its fixed dips alone add up to more than its target.
 6. A length that I fixed myself is never changed for me.
 7. My plan isn't lost: it's saved as I work, and a plan.json that can't be read, or that something else has changed, is never overwritten.
+8. Every area that misses its target by more than a quarter is named in some warning.
 
 ## Other rules
 - Times are whole seconds, up to 2^32 - 1, and are typed as `1:30`, `90s` or `4m`. A bare number other than 0 is refused, since its unit would be a guess.
@@ -25,6 +25,7 @@
 - When targets conflict, the areas involved that aren't overbitten share the miss as a ratio: targets of 1 and 4 minutes in one dip get about 2. A miss of more than a hundredfold isn't shared evenly.
 - An overbitten area still shows its true target and time, and counts in the warnings.
 - Where lengths are still free, overbitten areas get as little more as they can, and only then do later dips. A dip of no time stays on the checklist for its drawing and varnishing, and says to keep the plate out of the bath.
+- An area whose time is out by more than a quarter of its target, either way, gets a warning of its own, unless one about the order already names it. These follow the warnings about the order, in the order of the table's rows.
 - The planner has three rows for warnings, and counts them all. The rest are named on the checklist page, which `c` opens.
 - A screen that's too narrow for the table's times and one dip says so in place of the table. That takes about 40 columns.
 - A checklist can be saved in spite of warnings, and then begins with them. It's written only by `s`, which replaces the old one. If the saved one no longer matches the plan, the screen says so, and so does a message at exit. The file is read again every second, in case something else has changed it. A save that fails may still have replaced it, so it then counts as out of date unless both versions match the plan.

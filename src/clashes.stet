@@ -1,4 +1,4 @@
-// Finds and names the areas that would print in the wrong order of darkness.
+// Finds and names the areas that would print in the wrong order, or far from their own tones.
 import ./plan { Area }
 import ./schedule { Schedule }
 import ./proofs/joining { is_list_of, joined_has_each, joined_is_list, keeps_parts }
@@ -81,7 +81,8 @@ spec fn name_at(areas: [Area], index: Size) -> Text {
   if index < areas.size { areas[index].name } else { "" }
 }
 
-// A sentence for each clash, with the ties last.
+// A sentence for each clash, with the ties last, and then one for each other area with a large
+// miss.
 pub fn warnings(schedule: Schedule) -> List<Text> {
   spec areas = schedule.plan.areas
   spec clashes = find(schedule, is_tie: false) + find(schedule, is_tie: true)
@@ -113,7 +114,46 @@ pub fn warnings(schedule: Schedule) -> List<Text> {
   }
 
   found = find(schedule, is_tie: false) + find(schedule, is_tie: true)
-  found.map(clash => clash.message(schedule))
+  misses = large_misses(schedule, named_in(found))
+  found.map(clash => clash.message(schedule)) + misses.map(area => miss_message(schedule, area))
+}
+
+fn named_in(clashes: [Clash]) -> Set<Size> {
+  claim every area in result {
+    any clash in clashes { clash.darker == area or clash.lighter.has(area) }
+  }
+
+  var named = Set<Size>()
+  for clash in clashes {
+    named.add(clash.darker)
+    named.extend(clash.lighter)
+  }
+
+  named
+}
+
+// Returns the other areas whose times are out by more than a quarter of their targets.
+fn large_misses(schedule: Schedule, already_named: Set<Size>) -> List<Size> {
+  claim every area in 0..schedule.times.size {
+    target = schedule.plan.strip.patches[schedule.plan.areas[area].tone]
+    if 4 * (schedule.times[area] - target).abs() > target {
+      already_named.has(area) or result.has(area)
+    }
+  }
+
+  var found = List<Size>()
+  for area in 0..schedule.times.size {
+    is_large = 4 * schedule.miss(area).abs() > schedule.plan.target(area)
+    if is_large and not already_named.has(area) { found.push(area) }
+  }
+
+  found
+}
+
+fn miss_message(schedule: Schedule, area: Size) -> Text {
+  time = times.in_words(schedule.times[area])
+  target = times.in_words(schedule.plan.target(area))
+  "{schedule.plan.areas[area].name} gets {time}, but its target is {target}."
 }
 
 fn Clash.message(self, schedule: Schedule) -> Text {

@@ -386,3 +386,18 @@ test "a checklist that can't be saved isn't reported as saved" with scenarios {
     expect read_file("plate/checklist.txt") == "an older checklist"
   })
 }
+
+test "a checklist that can't be read doesn't keep her from her plan" with scenarios {
+  scenarios.run(main, autostart: false, () => {
+    write_file("plate/plan.json", plan_of("30s 1m 2m 4m", 1, [("Sky", 1, 1, 1)]).to_json())
+    write_file("plate/checklist.txt/note", "in a folder")
+    app = open_planner("> Sky")
+    expect screen(app).contains("The saved checklist is out of date")
+    press(app, "aBoat\rs", "The checklist isn't saved")
+    expect screen(app).contains("it's a folder") and screen(app).contains("out of date")
+
+    press(app, "q", "checklist.txt doesn't match the plan")
+    expect app.wait_for_exit(2s) == 0 and saved_names() == ["Sky", "Boat"]
+    expect read_file("plate/checklist.txt/note") == "in a folder"
+  })
+}

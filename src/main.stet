@@ -78,6 +78,9 @@ fn run_on_screen(edit state: State, path: Path) -> ui.Ending {
 }
 
 fn edit_plan(path: Path) -> u8 {
+  // Once her plan has been read, nothing else in the folder keeps her from it.
+  claim after folder.load_plan returned _ { run_on_screen called }
+
   _lock = folder.lock(path)
   loaded = folder.load_plan(path)
   var state = State { app: App.new(loaded), on_disk: [Frozen.of(loaded)] }

@@ -327,13 +327,33 @@ test "a checklist that's replaced while the plan is open is marked" with scenari
   })
 }
 
-type ChecklistStep = change_tone | save | block_saving | replace_checklist | remove_checklist
+type ChecklistStep =
+  | change_tone
+  | save
+  | block_saving
+  | replace_checklist
+  | remove_checklist
+  | deny_checklist
+  | allow_checklist
 
-test "she's told just when the checklist's file isn't that of her plan" (steps: [ChecklistStep; 5])
-    with scenarios {
+fn set_checklist_denied(is_denied: Bool) {
+  main_host().edit_disk(disk => {
+    disk.denied = if is_denied { ["plate/checklist.txt"] } else { [] }
+  })
+}
+
+test "she's told just when the checklist's file can't be read or isn't that of her plan" (
+  starts_denied: Bool,
+  steps: [ChecklistStep; 5],
+) with scenarios {
   scenarios.run(main, autostart: false, () => {
+    if starts_denied {
+      write_file("plate/checklist.txt", checklist.text(Schedule.new(harbor())))
+    }
+
+    set_checklist_denied(starts_denied)
     app = open_harbor()
-    var hers = harbor(), is_stale = false
+    var hers = harbor(), is_denied = starts_denied, is_stale = false
     for step in steps {
       match step {
         :change_tone => {
@@ -345,17 +365,42 @@ test "she's told just when the checklist's file isn't that of her plan" (steps: 
         :block_saving => write_file("plate/plan.json", "not a plan")
         :replace_checklist => write_file("plate/checklist.txt", "another checklist")
         :remove_checklist => remove_file("plate/checklist.txt")
+        :deny_checklist => is_denied = true
+        :allow_checklist => is_denied = false
       }
 
+      set_checklist_denied(is_denied)
       wait(1500ms)
-      is_stale = read_file("plate/checklist.txt") is some(page)
-        and page != checklist.text(Schedule.new(hers))
+      is_stale = is_denied
+        or (read_file("plate/checklist.txt") is some(page)
+          and page != checklist.text(Schedule.new(hers)))
       expect screen(app).contains("The saved checklist is out of date") == is_stale
     }
 
     app.type_text("q")
     expect app.wait_for_exit(2s) is not none
     expect app.terminal_output().contains("checklist.txt doesn't match the plan") == is_stale
+  })
+}
+
+test "the mark goes as soon as s replaces a checklist that couldn't be read" with scenarios {
+  scenarios.run(main, autostart: false, () => {
+    set_checklist_denied(true)
+    app = open_harbor()
+    expect screen(app).contains("out of date")
+    set_checklist_denied(false)
+    press(app, "s", "Saved checklist.txt")
+    expect not screen(app).contains("out of date")
+  })
+}
+
+test "a signal doesn't make a good checklist seem unreadable" with scenarios {
+  scenarios.run(main, autostart: false, () => {
+    app = open_harbor()
+    press(app, "s", "Saved checklist.txt")
+    app.signal(each(:term, :hup))
+    expect app.wait_for_exit(6s) is not none
+    expect not app.terminal_output().contains("doesn't match")
   })
 }
 

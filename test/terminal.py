@@ -1,7 +1,8 @@
 #!/usr/bin/env python3
 """Runs the built program on a real terminal device, with a far larger plan than a plate needs.
 
-However it's stopped, it has to save the last change and put the terminal back.
+However it's stopped, and whatever is in the checklist's place, it has to save the last change and
+put the terminal back.
 """
 import fcntl
 import json
@@ -42,8 +43,8 @@ def wait_for(terminal, text):
             output += os.read(terminal, 1 << 16)
 
 
-def check(folder, stop, exit_code):
-    write_plan(folder)
+def run(folder, after_saving, stop, exit_code):
+    """Removes an area, presses s, and stops the program once it shows `after_saving`."""
     terminal, device = pty.openpty()
     fcntl.ioctl(terminal, termios.TIOCSWINSZ, struct.pack("HHHH", 24, 80, 0, 0))
     mode = termios.tcgetattr(device)
@@ -51,7 +52,7 @@ def check(folder, stop, exit_code):
     try:
         wait_for(terminal, b"Planner")
         os.write(terminal, b"xs")
-        wait_for(terminal, b"checklist.txt")
+        wait_for(terminal, after_saving)
         if isinstance(stop, bytes):
             os.write(terminal, stop)
         else:
@@ -64,10 +65,35 @@ def check(folder, stop, exit_code):
     assert termios.tcgetattr(device) == mode
     with open(f"{folder}/plan.json") as file:
         assert len(json.load(file)["areas"]) == AREAS - 1
+
+
+def check(folder, stop, exit_code):
+    write_plan(folder)
+    run(folder, b"checklist.txt", stop, exit_code)
     with open(f"{folder}/checklist.txt") as file:
         assert file.read().count("[ ] Draw ") == AREAS - 1
+
+
+def check_unreadable(folder, make_checklist):
+    write_plan(folder)
+    checklist = f"{folder}/checklist.txt"
+    make_checklist(checklist)
+    before = os.lstat(checklist)
+    run(folder, b"saved:", b"q", 0)
+    assert os.path.samestat(os.lstat(checklist), before)
+    assert sorted(os.listdir(folder)) == ["checklist.txt", "plan.json"]
 
 
 check("quit", b"q", 0)
 check("interrupted", b"\x03", 130)
 check("terminated", signal.SIGTERM, -signal.SIGTERM)
+
+with open("outside.txt", "w") as file:
+    file.write("not the plate's")
+check_unreadable("folder", os.mkdir)
+check_unreadable("link", lambda at: os.symlink("../outside.txt", at))
+check_unreadable("broken-link", lambda at: os.symlink("../missing.txt", at))
+check_unreadable("loop", lambda at: os.symlink("checklist.txt", at))
+check_unreadable("pipe", os.mkfifo)
+with open("outside.txt") as file:
+    assert file.read() == "not the plate's" and not os.path.exists("missing.txt")

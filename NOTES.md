@@ -29,6 +29,7 @@
 - The planner has three rows for warnings, and counts them all. The rest are named on the checklist page, which `c` opens.
 - A screen that's too narrow for the table's times and one dip says so in place of the table. That takes about 40 columns.
 - A checklist can be saved in spite of warnings, and then begins with them. It's written only by `s`, which replaces the old one. If the saved one no longer matches the plan, the screen says so, and so does a message at exit. The file is read again every second, in case something else has changed it. A save that fails may still have replaced it, so it then counts as out of date unless both versions match the plan.
+- A checklist.txt that can't be read counts as out of date for as long as that lasts, and the plan opens and is saved as usual. If `s` can't write it, the screen says why.
 - Undo reaches back to the start of this run.
 - The plan is saved 200 ms after a change at the latest, before Ctrl-Z suspends the program, and at exit. A save that fails is tried again, even if the change is undone meanwhile. If it can't be saved at exit, it's printed, and the exit code is 1.
 - If something else changes plan.json while the program is open, saving fails until that file is moved away. The program doesn't load the new file. A missing one is written again at the next change.

@@ -16,6 +16,7 @@ pub type App {
   // What the checklist's file may hold. There's more than one only after a save has failed, since
   // that may have replaced the file all the same.
   pub saved_checklists: List<Frozen<List<u8>>> = [],
+  pub is_checklist_unreadable: Bool = false,
   pub is_showing_checklist: Bool = false,
   past: List<Frozen<Plan>> = [],
   // The cursor's row and column. The row is 0 if there are no areas.
@@ -45,14 +46,17 @@ pub fn App.new(take plan: Plan) -> App {
 
 pub fn App.has_areas(self) -> Bool { not @schedule.plan.areas.is_empty() }
 
-// Following a checklist that no longer matches the plan would ruin the plate.
+// Following a checklist that no longer matches the plan would ruin the plate. One that can't be
+// read may be such a checklist.
 pub fn App.is_checklist_stale(self) -> Bool {
-  @saved_checklists.any(saved => saved.value[..] != @checklist.value.bytes)
+  @is_checklist_unreadable
+    or @saved_checklists.any(saved => saved.value[..] != @checklist.value.bytes)
 }
 
 // Takes in what the checklist's file was found to hold, or none if it's missing. Finding one of the
 // expected versions settles nothing, since a failed save may not last.
 pub fn App.note_checklist_file(edit self, take found: List<u8>?) {
+  @is_checklist_unreadable = false
   page = found else return @saved_checklists.clear()
   if not @saved_checklists.any(saved => saved.value == page) {
     @saved_checklists = [Frozen.of(page)]

@@ -62,10 +62,11 @@ pub fn save_plan(folder: Path, plan: Plan, ours: [Frozen<Plan>]) {
 }
 
 pub fn load_checklist(folder: Path) -> List<u8>? {
-  io.read("{folder}/checklist.txt") catch e {
-    if e.reason is :missing { return none }
-    fail CannotOpen { message: "can't read the checklist: {e}" }
-  }
+  file: Path = "{folder}/checklist.txt"
+
+  // Reading a named pipe would wait for a writer.
+  if io.stat(file) is some(found) and found.kind is not :file { fail io.error(file, :not_file) }
+  io.read(file) catch io.Error { reason: :missing, .. } { none }
 }
 
 pub fn save_checklist(folder: Path, text: Str) { io.save("{folder}/checklist.txt", text) }

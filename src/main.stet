@@ -55,9 +55,13 @@ fn State.save_or_show_problem(edit self, path: Path) {
   @save(path) catch e { @app.save_problem = "Your plan isn't saved: {e}" }
 }
 
-// Something else may have replaced or removed the file. If it can't be read, what's known stands.
-fn State.recheck_checklist(edit self, path: Path) {
-  found = folder.load_checklist(path) catch _ { return }
+// Something else may replace or remove the file at any time, or make it unreadable.
+fn State.check_checklist(edit self, path: Path) {
+  found = folder.load_checklist(path) catch _ {
+    @app.is_checklist_unreadable = true
+    return
+  }
+
   @app.note_checklist_file(found)
 }
 
@@ -67,7 +71,7 @@ fn run_on_screen(edit state: State, path: Path) -> ui.Ending {
     options = ui.Options { uses_mouse: false }
     ui.run(edit state, options, (edit draft, edit provider) => with ui.View = edit provider {
       draft.autosave(path)  // This comes first, so that the frame shows how it went.
-      if ui.every("checklist", checklist_interval) { draft.recheck_checklist(path) }
+      if ui.every("checklist", checklist_interval) { draft.check_checklist(path) }
       view.show(edit draft.app, text => folder.save_checklist(path, text))
     })
   })
@@ -84,7 +88,7 @@ fn edit_plan(path: Path) -> u8 {
   _lock = folder.lock(path)
   loaded = folder.load_plan(path)
   var state = State { app: App.new(loaded), on_disk: [Frozen.of(loaded)] }
-  state.app.note_checklist_file(folder.load_checklist(path))
+  state.check_checklist(path)
   var exit_code: u8 = match run_on_screen(edit state, path) {
     :quit => 0
     :interrupted => 130  // as a shell reports Ctrl-C
@@ -99,7 +103,7 @@ fn edit_plan(path: Path) -> u8 {
     }
   }
 
-  state.recheck_checklist(path)
+  state.check_checklist(path)
   if state.app.is_checklist_stale() {
     io.print_error("acid-bath: checklist.txt doesn't match the plan. Run this again and press s.")
   }

@@ -38,6 +38,7 @@ pub fn show(edit app: App, save_checklist: fn(Str) fails io.Error) {
     {
       save_checklist(app.checklist.value)
       app.saved_checklists = [page]
+      app.is_checklist_unreadable = false
       app.notice = "Saved checklist.txt in the plan's folder."
     } catch e {
       app.saved_checklists.push_unique(page)

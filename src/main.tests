@@ -446,3 +446,16 @@ test "a checklist that can't be read doesn't keep her from her plan" with scenar
     expect read_file("plate/checklist.txt/note") == "in a folder"
   })
 }
+
+test "the screen says why a save failed, however long the folder's path is" with scenarios {
+  scenarios.run(main, autostart: false, () => {
+    path = "etchings/".repeat(each(0, 4, 12)) + "plate"
+    write_file("{path}/plan.json", harbor().to_json())
+    app = start_command(path, has_terminal: true)
+    press(app, "", "> Sky")
+    set_disk_fault(:full)
+    (key, problem) = each(("s", "The checklist isn't saved"), ("x", "Your plan isn't saved"))
+    press(app, key, problem)
+    expect screen(app).contains("the disk is full")
+  })
+}

@@ -42,7 +42,7 @@ pub fn show(edit app: App, save_checklist: fn(Str) fails io.Error) {
       app.notice = "Saved checklist.txt in the plan's folder."
     } catch e {
       app.saved_checklists.push_unique(page)
-      app.notice = "The checklist isn't saved: {e}"
+      app.notice = "The checklist isn't saved: {e.reason}"  // The path could crowd this out.
     }
   }
 

@@ -54,7 +54,6 @@ pub fn dip_lengths(plan: Plan) -> List<Int> {
     invariant slack >= 0 and holds_fixed(bounds.most, plan) and allows_exact(bounds.most, plan)
 
     for index, area in plan.areas {
-      invariant holds_fixed(bounds.most, plan) and allows_exact(bounds.most, plan)
       invariant if slack == 0 and is_reachable(plan) { holds_targets(bounds.most, plan, index) }
 
       if is_given_up[index] { continue }
@@ -73,7 +72,6 @@ pub fn dip_lengths(plan: Plan) -> List<Int> {
 
   // Where there's still a choice, the overbitten areas get as little as they can.
   for index, area in plan.areas {
-    invariant holds_fixed(bounds.most, plan)
     invariant if is_reachable(plan) { holds_targets(bounds.most, plan, plan.areas.size) }
 
     if is_given_up[index] { bounds.narrow(area.first_dip, area.last_dip + 1, 0, 0) }
@@ -211,6 +209,8 @@ fn Bounds.limit(edit self, from: Size, to: Size, most: Int) {
   for at, edit row in @most {
     invariant @most.size == before.size
     invariant every a in at..before.size { @most[a] == before[a] }
+
+    // In the rows that are done, each bound takes the new one where that's shorter.
     invariant every a in 0..at {
       @most[a].size == before.size
         and every b in 0..before.size { @most[a][b] == limited(before, from, to, most, a, b) }

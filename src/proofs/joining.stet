@@ -29,8 +29,5 @@ pub proof fn joined_is_list(names: [Text]) {
   claim is_list_of(names.join(", "), names)
 
   last = names.size - 1
-  if last > 0 {
-    joined_is_list(names[..last])
-    prove names.join(", ").bytes == names[..last].join(", ").bytes + ", ".bytes + names[last].bytes
-  }
+  if last > 0 { joined_is_list(names[..last]) }
 }

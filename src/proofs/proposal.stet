@@ -154,9 +154,6 @@ proof fn exact_timing(plan: Plan, lengths: [Int]) {
   require meets_targets(plan, lengths)
 
   claim is_exact(timing_of(plan, lengths), plan)
-
-  timing = timing_of(plan, lengths)
-  prove every gap in 0..=plan.dips.size { timing.gaps.get(gap) == useful_time(plan, lengths, gap) }
 }
 
 proof fn held_lengths_add_up(most: [List<Int>], lengths: [Int], from: Int, to: Int) {

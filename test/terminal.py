@@ -43,14 +43,14 @@ def wait_for(terminal, text):
             output += os.read(terminal, 1 << 16)
 
 
-def run(folder, after_saving, stop, exit_code):
-    """Removes an area, presses s, and stops the program once it shows `after_saving`."""
+def run(folder, at_start, after_saving, stop, exit_code):
+    """Waits for `at_start`, removes an area, presses s, and stops it once it shows `after_saving`."""
     terminal, device = pty.openpty()
     fcntl.ioctl(terminal, termios.TIOCSWINSZ, struct.pack("HHHH", 24, 80, 0, 0))
     mode = termios.tcgetattr(device)
     child = subprocess.Popen([os.environ["PROGRAM"], folder], stdin=device, stdout=device)
     try:
-        wait_for(terminal, b"Planner")
+        wait_for(terminal, at_start)
         os.write(terminal, b"xs")
         wait_for(terminal, after_saving)
         if isinstance(stop, bytes):
@@ -69,7 +69,7 @@ def run(folder, after_saving, stop, exit_code):
 
 def check(folder, stop, exit_code):
     write_plan(folder)
-    run(folder, b"checklist.txt", stop, exit_code)
+    run(folder, b"Planner", b"checklist.txt", stop, exit_code)
     with open(f"{folder}/checklist.txt") as file:
         assert file.read().count("[ ] Draw ") == AREAS - 1
 
@@ -79,7 +79,7 @@ def check_unreadable(folder, make_checklist):
     checklist = f"{folder}/checklist.txt"
     make_checklist(checklist)
     before = os.lstat(checklist)
-    run(folder, b"saved:", b"q", 0)
+    run(folder, b"date", b"isn't", b"q", 0)  # It's out of date, and then isn't saved.
     assert os.path.samestat(os.lstat(checklist), before)
     assert sorted(os.listdir(folder)) == ["checklist.txt", "plan.json"]
 

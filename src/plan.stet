@@ -1,4 +1,5 @@
-// What she decides: the areas of the picture, their tones, and the order of the work.
+// What she decides: the areas of the picture, their tones, and the order of the work. It also has
+// how far that work has got.
 import json { Json }
 import unicode
 import ./strip { Strip }
@@ -22,14 +23,18 @@ pub type Plan {
   pub readonly strip: Strip = Strip {},
   pub readonly areas: List<Area> = [],
   pub readonly dips: List<Dip> = [:proposed],
+  // This many dips are done, from the first on. So none is done while an earlier one isn't.
+  pub readonly done_count: Size = 0,
 }
   claim @dips.size >= 1
+  // A done dip is fixed at the time that it really took.
+  claim @done_count <= @dips.size and every dip in 0..@done_count { @dips[dip] is :fixed(_) }
   // Every area has a tone from the strip, and lies open for at least one dip.
   claim every area in @areas {
     area.tone < @strip.patches.size and area.first_dip <= area.last_dip < @dips.size
   }
   // Only an edit of the dips can touch a length that she fixed.
-  claim every method except [set_dip, add_dip_after, remove_dip] { @dips == old @dips }
+  claim every method except [set_dip, add_dip_after, remove_dip, finish_dip] { @dips == old @dips }
   // A plan with two areas of one name couldn't be opened again.
   claim every method {
     if has_distinct_names(old @areas) { has_distinct_names(@areas) }
@@ -53,6 +58,12 @@ pub type Refusal =
   | tone_in_use(Area)
   | only_dip
   | only_dip_of(Text)
+  | all_done
+  | dip_is_done(Size)
+  | not_last_done(Size)
+  | before_done(Size)
+  | was_open(name: Text, dip: Size)
+  | was_covered(name: Text, dip: Size)
 
 pub fn Refusal.message(self) -> Text {
   match self {
@@ -63,6 +74,12 @@ pub fn Refusal.message(self) -> Text {
     :tone_in_use(area) => "{area.name} has tone {area.tone + 1}, which this strip doesn't have."
     :only_dip => "A plan needs at least one dip."
     :only_dip_of(name) => "This is the only dip that bites {name}. Move that area first."
+    :all_done => "Every dip is done. Press n on the last one to add another first."
+    :dip_is_done(dip) => "Dip {dip + 1} is done, so it can't be removed."
+    :not_last_done(last) => "Only the last done dip can be taken back, and that's dip {last + 1}."
+    :before_done(dip) => "Dip {dip + 1} is done, so a new dip can't come before it."
+    :was_open(name, dip) => "Dip {dip + 1} is done, and {name} lay open in it."
+    :was_covered(name, dip) => "Dip {dip + 1} is done, and {name} wasn't open in it."
   }
 }
 
@@ -117,6 +134,13 @@ fn repeated_name(areas: [Area]) -> Text? {
 // The time that would give this area its tone.
 pub fn Plan.target(self, area: Size) -> strip.PatchTime { @strip.patches[@areas[area].tone] }
 
+pub fn Plan.is_done(self, dip: Size) -> Bool { dip < @done_count }
+
+// The first dip that isn't done.
+pub fn Plan.next_dip(self) -> Size? {
+  if @done_count < @dips.size { @done_count } else { none }
+}
+
 // Areas keep the numbers of their tones, so a strip made with fresh acid retimes the whole plan.
 pub fn Plan.set_strip(edit self, take new: Strip) {
   if @areas.first_where(area => area.tone >= new.patches.size) is some(area) {
@@ -126,11 +150,12 @@ pub fn Plan.set_strip(edit self, take new: Strip) {
   @strip = new
 }
 
-// The new area has the lightest tone, and lies open for every dip.
+// The new area has the lightest tone, and lies open for every dip that isn't done.
 pub fn Plan.add_area(edit self, typed: Str) {
   if @strip.patches.is_empty() { fail Refusal.no_strip }
+  first_dip = @next_dip() else fail Refusal.all_done
   name = @free_name(typed, owner: none)
-  @areas.push(Area { name, tone: 0, first_dip: 0, last_dip: @dips.size - 1 })
+  @areas.push(Area { name, tone: 0, first_dip, last_dip: @dips.size - 1 })
 }
 
 pub fn Plan.rename_area(edit self, area: Size, typed: Str) {
@@ -148,7 +173,11 @@ fn Plan.free_name(self, typed: Str, owner: Size?) -> Name {
   name
 }
 
-pub fn Plan.remove_area(edit self, area: Size) { _ = @areas.remove(area) }
+pub fn Plan.remove_area(edit self, area: Size) {
+  first_dip = @areas[area].first_dip
+  if @is_done(first_dip) { fail Refusal.was_open(@areas[area].name, first_dip) }
+  _ = @areas.remove(area)
+}
 
 pub fn Plan.set_tone(edit self, area: Size, tone: Int) {
   if not 0 <= tone < @strip.patches.size { fail Refusal.no_such_tone }
@@ -159,29 +188,66 @@ pub fn Plan.set_tone(edit self, area: Size, tone: Int) {
 pub fn Plan.draw_before(edit self, area: Size, dip: Size) {
   require dip < @dips.size
 
-  @areas[area].last_dip = max(@areas[area].last_dip, dip)
-  @areas[area].first_dip = dip
+  @move_area(area, first_dip: dip, last_dip: max(@areas[area].last_dip, dip))
 }
 
 // Moves an area's varnishing. Its drawing is pushed along if that would come later.
 pub fn Plan.varnish_after(edit self, area: Size, dip: Size) {
   require dip < @dips.size
 
-  @areas[area].first_dip = min(@areas[area].first_dip, dip)
-  @areas[area].last_dip = dip
+  @move_area(area, first_dip: min(@areas[area].first_dip, dip), last_dip: dip)
 }
 
+fn Plan.move_area(edit self, area: Size, first_dip: Size, last_dip: Size) {
+  require first_dip <= last_dip < @dips.size
+
+  current = @areas[area]
+  for dip in 0..@done_count {
+    will_be_open = first_dip <= dip <= last_dip
+    if current.is_open_in(dip) and not will_be_open { fail Refusal.was_open(current.name, dip) }
+    if will_be_open and not current.is_open_in(dip) { fail Refusal.was_covered(current.name, dip) }
+  }
+
+  @areas[area].first_dip = first_dip
+  @areas[area].last_dip = last_dip
+}
+
+// Fixing a done dip corrects its time. Proposing one takes it back, if it's the last that's done.
 pub fn Plan.set_dip(edit self, dip: Size, length: Dip) {
-  claim @dips == (old @dips).with_item_at(dip, length)
+  claim @dips == if succeeds { (old @dips).with_item_at(dip, length) } else { old @dips }
+  claim fails == (length is :proposed and dip + 1 < old @done_count)
+
+  if length is :proposed {
+    if @is_done(dip + 1) { fail Refusal.not_last_done(@done_count - 1) }
+    if @is_done(dip) { @done_count = dip }
+  }
 
   @dips[dip] = length
+}
+
+// Makes the next dip done, at the time that it really took.
+pub fn Plan.finish_dip(edit self, length: Seconds) {
+  require @done_count < @dips.size
+  claim @dips == (old @dips).with_item_at(old @done_count, :fixed(length))
+  claim @done_count == old @done_count + 1
+
+  @dips[@done_count] = :fixed(length)
+  @done_count += 1
 }
 
 // Adds a dip right after this one, with the same areas open.
 pub fn Plan.add_dip_after(edit self, dip: Size) {
   require dip < @dips.size
-  claim @dips == (old @dips)[..dip + 1] + [Dip.proposed] + (old @dips)[dip + 1..]
+  claim @dips
+    == if succeeds {
+      (old @dips)[..dip + 1] + [Dip.proposed] + (old @dips)[dip + 1..]
+    } else {
+      old @dips
+    }
 
+  claim fails == (dip + 1 < old @done_count)
+
+  if @is_done(dip + 1) { fail Refusal.before_done(dip + 1) }
   @dips.insert(dip + 1, :proposed)
   for edit area in @areas {
     if area.first_dip > dip { area.first_dip += 1 }
@@ -193,6 +259,7 @@ pub fn Plan.remove_dip(edit self, dip: Size) {
   require dip < @dips.size
   claim @dips == if succeeds { (old @dips).without(dip) } else { old @dips }
 
+  if @is_done(dip) { fail Refusal.dip_is_done(dip) }
   if @dips.size == 1 { fail Refusal.only_dip }
   if @areas.first_where(area => area.first_dip == dip and area.last_dip == dip) is some(area) {
     fail Refusal.only_dip_of(area.name)

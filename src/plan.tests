@@ -1,4 +1,4 @@
-import ./samples { harbor }
+import ./samples { harbor, seascape }
 
 fn Plan.spans(self) -> List<(Int, Int)> {
   @areas.map(area => (area.first_dip + 1, area.last_dip + 1))
@@ -71,11 +71,64 @@ test "a dip stays if nothing else bites an area" {
   expect plan.spans() == [(1, 1), (1, 2), (1, 2)]
 }
 
+test "a dip is done at its real time, even if she had fixed another" {
+  var plan = seascape()
+  plan.set_dip(0, :fixed(35))
+  plan.finish_dip(32)
+  expect plan.dips == [:fixed(32), :proposed, :proposed] and plan.next_dip() == 1
+}
+
+test "a done dip stays done when it's corrected, and only the last is taken back" {
+  var plan = seascape([30, 110])
+  expect plan.set_dip(0, :proposed) fails :not_last_done(1)
+  plan.set_dip(0, :fixed(40))
+  plan.set_dip(2, :proposed)
+  expect plan == seascape([40, 110])
+
+  plan.set_dip(1, :proposed)
+  expect plan == seascape([40])
+}
+
+test "no edit changes the done dips, or what lay open in them" {
+  var plan = seascape([30, 110])
+  expect plan.add_dip_after(0) fails :before_done(1)
+  expect plan.remove_dip(1) fails :dip_is_done(1)
+  expect plan.remove_area(0) fails :was_open("Sky", 0)
+  expect plan.draw_before(2, each(1, 2)) fails :was_open("Boat", 0)
+  expect plan.varnish_after(2, 0) fails :was_open("Boat", 1)
+  expect plan.varnish_after(0, each(1, 2)) fails :was_covered("Sky", 1)
+  expect plan == seascape([30, 110])
+}
+
+test "the varnishing that follows the last done dip is still to come" {
+  var plan = seascape([30, 110])
+  plan.varnish_after(1, 2)
+  plan.varnish_after(2, 1)
+  expect plan.spans() == [(1, 1), (1, 3), (1, 2)]
+}
+
+test "a new area is open from the first dip that isn't done, and needs one" {
+  var plan = seascape([30, 90, 120])
+  expect plan.add_area("Gull") fails :all_done
+  for _ in 0..2 { plan.add_dip_after(2) }
+  plan.add_area("Gull")
+  expect plan.spans() == [(1, 1), (1, 2), (1, 5), (4, 5)]
+
+  // This would push its drawing along.
+  expect plan.varnish_after(3, 2) fails :was_covered("Gull", 2)
+}
+
 test "a plan reads back as it was saved" {
   var plan = harbor()
   plan.add_area(`Café "Nord"`)
   plan.set_dip(1, :fixed(45))
+  if each(false, true) { plan.finish_dip(32) }
   expect Plan.from_json(plan.to_json()) == plan
+}
+
+test "a plan from before dips could be done has none done, even if it's fixed" {
+  plan = Plan.from_json(`{"strip":{"patches":[30]},"areas":[],"dips":[{"fixed":5},"proposed"]}`)
+  expect plan.dips == [:fixed(5), :proposed] and plan.done_count == 0
 }
 
 test "a file that was edited into nonsense is refused" {
@@ -93,6 +146,8 @@ test "a file that was edited into nonsense is refused" {
     (`"last_dip":1`, `"last_dip":2`),
     (`"last_dip":1`, `"last_dip":0`),
     ("Sea", " "),
+    (`"dips"`, `"done_count":1,"dips"`),
+    (`"dips":["proposed"`, `"done_count":3,"dips":[{"fixed":5}`),
   )
   expect Plan.from_json(saved.replace(good, bad)) fails json.Error { .. }
 }

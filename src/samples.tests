@@ -28,6 +28,14 @@ pub fn harbor() -> Plan {
   ])
 }
 
+// Sky, Sea and Boat are varnished in turn, after dips that are proposed as 0:30, 1:30 and 2:00. The
+// first dips are done, at these times.
+pub fn seascape(done: [Int] = []) -> Plan {
+  var built = plan_of("30s 1m 2m 4m", 3, [("Sky", 1, 1, 1), ("Sea", 3, 1, 2), ("Boat", 4, 1, 3)])
+  for length in done { built.finish_dip(length) }
+  built
+}
+
 // A plate that scrolls both ways at 80 by 24. No two dips have the same length, and no two areas
 // get the same time, so a number in the wrong place shows.
 pub fn valley() -> Plan {

@@ -6,7 +6,7 @@ import ./schedule { Schedule }
 import ./strip { BadStrip, Strip }
 import ./times { BadTime }
 
-pub type Question = strip_times | new_area | area_name | dip_length
+pub type Question = strip_times | new_area | area_name | dip_length | done_time
 
 // The app is copied for each key, so its large parts are Frozen.
 pub type App {
@@ -45,6 +45,8 @@ pub fn App.new(take plan: Plan) -> App {
 }
 
 pub fn App.has_areas(self) -> Bool { not @schedule.plan.areas.is_empty() }
+
+pub fn App.is_on_done_dip(self) -> Bool { @schedule.plan.is_done(@dip) }
 
 // Following a checklist that no longer matches the plan would ruin the plate. One that can't be
 // read may be such a checklist.
@@ -149,13 +151,17 @@ pub fn App.propose_length(edit self) {
 
 pub fn App.ask(edit self, question: Question) {
   if question is :new_area and @schedule.plan.strip.patches.is_empty() { return @ask(:strip_times) }
+  if question is :new_area and @schedule.plan.next_dip() is none {
+    @notice = Refusal.all_done.message()
+    return
+  }
 
   @question = question
   @answer = match question {
     :strip_times => @schedule.plan.strip.as_typed()
     :new_area => ""
     :area_name => Text(@schedule.plan.areas[@area].name)
-    :dip_length => ""
+    :dip_length | :done_time => ""
   }
 }
 
@@ -170,7 +176,7 @@ pub fn App.submit_answer(edit self) {
     :strip_times => plan.set_strip(Strip.parse(answer))
     :new_area => plan.add_area(answer)
     :area_name => plan.rename_area(area, answer)
-    :dip_length => plan.set_dip(dip, :fixed(times.parse(answer)))
+    :dip_length | :done_time => plan.set_dip(dip, :fixed(times.parse(answer)))
   })
 
   if not is_accepted { return }

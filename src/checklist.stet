@@ -73,18 +73,28 @@ fn heading(warnings: [Text]) -> Text {
   page
 }
 
+// What she does before the plate goes in, in words.
+fn Round.preparation(self, areas: [Area]) -> List<Text> {
+  var tasks = List<Text>()
+  for area in @draw { tasks.push("Draw {areas[area].name}") }
+  for area in @varnish { tasks.push("Varnish {areas[area].name}") }
+  if not @varnish.is_empty() { tasks.push("Let the varnish dry") }
+  tasks
+}
+
+const keep_out = "This dip has no time, so keep the plate out of the bath."
+
 fn steps(schedule: Schedule) -> Text {
   var page = ""
-  areas = schedule.plan.areas
   for dip, round in rounds(schedule) {
     page.add("\nDip {dip + 1} of {schedule.lengths.size}\n")
-    for area in round.draw { page.add("  [ ] Draw {areas[area].name}\n") }
-    for area in round.varnish { page.add("  [ ] Varnish {areas[area].name}\n") }
-    if not round.varnish.is_empty() { page.add("  [ ] Let the varnish dry\n") }
+    is_done = schedule.plan.is_done(dip)
+    box = if is_done { "[x]" } else { "[ ]" }
+    for task in round.preparation(schedule.plan.areas) { page.add("  {box} {task}\n") }
     if round.length == 0 {
-      page.add("      This dip has no time, so keep the plate out of the bath.\n")
+      page.add("  {if is_done { box } else { "   " }} {keep_out}\n")
     } else {
-      page.add("  [ ] Dip for {in_words(round.length)}, then rinse and dry\n")
+      page.add("  {box} Dip for {in_words(round.length)}, then rinse and dry\n")
     }
   }
 

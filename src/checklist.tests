@@ -1,5 +1,5 @@
 import ./reading { follow }
-import ./samples { Sketch, harbor, plan_of }
+import ./samples { Sketch, harbor, plan_of, seascape }
 
 test "the checklist has each step in order, and the totals" {
   expect text(Schedule.new(harbor())) == """
@@ -41,6 +41,38 @@ test "the checklist warns of clashes, misses and empty dips" {
   expect page.contains("! Boat should be darker than Sky, but gets less time (1 min).")
   expect page.contains("30 s too long") and page.contains("3 min too short")
   expect page.contains("keep the plate out of the bath") and not page.contains("Dip for 0")
+}
+
+test "the steps of the done dips are ticked, with their real times" {
+  expect text(Schedule.new(seascape([30, 110]))).starts_with("""
+    ETCHING CHECKLIST
+
+    Dip 1 of 3
+      [x] Draw Sky
+      [x] Draw Sea
+      [x] Draw Boat
+      [x] Dip for 30 s, then rinse and dry
+
+    Dip 2 of 3
+      [x] Varnish Sky
+      [x] Let the varnish dry
+      [x] Dip for 1 min 50 s, then rinse and dry
+
+    Dip 3 of 3
+      [ ] Varnish Sea
+      [ ] Let the varnish dry
+      [ ] Dip for 1 min 40 s, then rinse and dry
+
+    Time in the bath: 4 min
+    """)
+}
+
+test "a dip of no time has no box until it's done" {
+  var plan = seascape([30, 90, 120])
+  plan.add_dip_after(2)
+  expect text(Schedule.new(plan)).contains("Dip 4 of 4\n      This dip has no time, so keep")
+  plan.finish_dip(0)
+  expect text(Schedule.new(plan)).contains("Dip 4 of 4\n  [x] This dip has no time, so keep")
 }
 
 type Place = Int where 1 <= it <= 5

@@ -94,7 +94,7 @@ fn draw_dips(edit frame: Frame, app: App, layout: Layout, first_area: Int, end_a
 
   for dip in first..end {
     column = left + (dip - first) * width
-    mark = if plan.dips[dip] is :fixed(_) { "*" } else { "" }
+    mark = if plan.is_done(dip) { "✓" } else if plan.dips[dip] is :fixed(_) { "*" } else { "" }
     frame.put(column, 0, "Dip {dip + 1}", Style { bold: dip == app.dip, dim: dip != app.dip })
     frame.put(column, 1, clock(app.schedule.lengths[dip]) + mark, Style { bold: true })
 

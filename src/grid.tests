@@ -11,7 +11,8 @@ fn expect_true_table(screen: Str, app: App) {
     dip = column.number - 1
     expect column.number == shown.columns[0].number + at
     expect column.length == lengths[dip]
-    expect column.is_fixed == (plan.dips[dip] != :proposed)
+    expect column.is_done == (dip < plan.done_count)
+    expect column.is_fixed == (plan.dips[dip] != :proposed and not column.is_done)
   }
 
   expect shown.columns.any(column => column.number == app.dip + 1)
@@ -53,6 +54,7 @@ test "the table is true wherever the cursor is" {
 test "the longest times fit in the table" {
   var plan = valley()
   for dip in 0..8 { plan.set_dip(dip, :fixed(0xffff_ffff - dip)) }
+  if each(false, true) { plan.finish_dip(0xffff_ffff) }
   var desk = Desk.new(plan)
   screen = desk.press(right.repeat(each(0..8)))
   expect_true_table(screen, desk.app)

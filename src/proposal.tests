@@ -164,7 +164,9 @@ fn past_saving(plan: Plan) -> List<Area> {
 test "the other areas get what they would if the overbitten ones weren't there" (sketch: Sketch) {
   plan = sketch.plan()
   spoiled = past_saving(plan)
-  var without = copy plan
+
+  // An area can't be removed from a done dip, so here those are only fixed.
+  var without = Sketch { ..sketch, done: 0 }.plan()
   for index, area in reverse plan.areas {
     if spoiled.has(area) { without.remove_area(index) }
   }

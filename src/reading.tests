@@ -9,7 +9,7 @@ pub fn seconds_on_clock(time: Str) -> Int {
   60 * number_in(minutes) + number_in(seconds)
 }
 
-pub data Column { number: Int, length: Int, is_fixed: Bool }
+pub data Column { number: Int, length: Int, is_fixed: Bool, is_done: Bool }
 
 // `bars` has what's drawn under each column.
 pub data Row { name: Text, is_selected: Bool, tone: Int, target: Int, gets: Int, bars: List<Text> }
@@ -43,8 +43,9 @@ pub fn read_table(screen: Str) -> Table {
     length = cells(lines[top + 1], edges[at], edges[at + 1])
     Column {
       number: number_in(title[1]),
-      length: seconds_on_clock(length.trim_suffix("*")),
+      length: seconds_on_clock(length.trim_suffix("*").trim_suffix("✓")),
       is_fixed: length.ends_with("*"),
+      is_done: length.ends_with("✓"),
     }
   })
 
@@ -104,11 +105,11 @@ pub fn seconds_in(time: Str) -> Int {
   }
 }
 
-// Does what the page says to a plate, and returns how long each name was bitten.
+// Does what the page says to a plate, ticked or not, and returns how long each name was bitten.
 pub fn follow(page: Str) -> Map<Text, Int> {
   var bare = Set<Text>(), totals = Map<Text, Int>()
   for line in page.lines() {
-    step = line.strip_prefix("  [ ] ") else continue
+    step = line.strip_prefix("  [ ] ") else line.strip_prefix("  [x] ") else continue
     if step.strip_prefix("Draw ") is some(name) {
       expect not totals.has(name)
       totals[name] = 0

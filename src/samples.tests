@@ -61,8 +61,8 @@ type Place = Int where 0 <= it < 14
 type Length = Int where 0 <= it <= 7200
 
 // The makings of a generated plan. A dip is fixed if it has a length, and an area is a tone and the
-// two ends of its dips.
-pub data Sketch { dips: List<Length?>, areas: List<(Tone, Place, Place)> }
+// two ends of its dips. Up to `done` of the first dips are done, so long as they have lengths.
+pub data Sketch { dips: List<Length?>, areas: List<(Tone, Place, Place)>, done: Place }
   where 1 <= dips.size <= 14 and 1 <= areas.size <= 14
 
 // The areas are called A, B and so on.
@@ -77,7 +77,9 @@ pub fn Sketch.plan(self) -> Plan {
   }
 
   for dip, length in @dips {
-    if length is some(seconds) { built.set_dip(dip, :fixed(seconds)) }
+    seconds = length else continue
+    built.set_dip(dip, :fixed(seconds))
+    if dip == built.done_count and dip < @done { built.finish_dip(seconds) }
   }
 
   built

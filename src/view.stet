@@ -102,8 +102,8 @@ fn planner(edit app: App, rows: Size) {
     ("n", "new"),
     ("d", "draw before"),
     ("v", "varnish after"),
-    ("f", "fix time*"),
-    ("p", "propose"),
+    ("f", if app.is_on_done_dip() { "correct✓" } else { "fix time*" }),
+    ("p", if app.is_on_done_dip() { "take back" } else { "propose" }),
     ("X", "remove"),
   ])
   key_line("Plan", [
@@ -156,7 +156,10 @@ fn dip_keys(edit app: App) {
   if ui.is_pressed(:char('v')) { app.varnish_here() }
   if ui.is_pressed(:char('n')) { app.add_dip() }
   if ui.is_pressed(:char('X')) { app.remove_dip() }
-  if ui.is_pressed(:char('f')) { app.ask(:dip_length) }
+  if ui.is_pressed(:char('f')) {
+    app.ask(if app.is_on_done_dip() { :done_time } else { :dip_length })
+  }
+
   if ui.is_pressed(:char('p')) { app.propose_length() }
 }
 
@@ -198,6 +201,7 @@ table wording(question: Question) -> (Str, Str) {
   :new_area    => ("New area", "What's this part of the picture called?")
   :area_name   => ("Rename the area", "What's this part of the picture called?")
   :dip_length  => ("Fix this dip's length", "How long, as in 1:30, 90s or 4m? The other dips will make up for it if they can.")
+  :done_time   => ("Correct this dip's time", "How long did it really take, as in 1:30, 90s or 4m? It stays done.")
 }
 
 fn question_dialog(edit app: App, question: Question) {

@@ -1,7 +1,7 @@
 import ./desk { Desk, down, erase_line, escape, left, right, shows, up }
 import ./plan { Plan }
 import ./reading { Miss, Pair, Warnings, read_warnings }
-import ./samples { Sketch, harbor, plan_of, valley }
+import ./samples { Sketch, harbor, plan_of, seascape, valley }
 
 test "a new plan asks for the strip, and then takes areas and their tones" {
   var desk = Desk.new(Plan.new())
@@ -75,6 +75,71 @@ test "a dip is removed, unless an area depends on it" {
   expect shows(desk.press("X"), "This is the only dip that bites Sky.")
   screen = desk.press("{right}X")
   expect shows(screen, "Removed dip 2.") and not shows(screen, "Dip 3")
+}
+
+test "done dips have their own mark, and the rest are proposed again" {
+  var desk = Desk.new(seascape([30, 110]))
+  screen = desk.press("")
+  expect shows(screen, "0:30✓ 1:50✓ 1:40 > Sky 1 0:30 0:30")
+  expect shows(screen, "Sea 3 2:00 2:20") and shows(screen, "Boat 4 4:00 4:00")
+  expect not shows(screen, "warning")
+  expect shows(screen, "f correct✓ p take back X remove")
+  expect shows(desk.press(right + right), "f fix time* p propose X remove")
+}
+
+test "an edit of what's bitten is refused, says why, and changes nothing" {
+  (area, dip, key, reason) = each(
+    (0, 0, "p", "Only the last done dip can be taken back, and that's dip 2."),
+    (0, 0, "n", "Dip 2 is done, so a new dip can't come before it."),
+    (0, 1, "X", "Dip 2 is done, so it can't be removed."),
+    (0, 0, "x", "Dip 1 is done, and Sky lay open in it."),
+    (2, 1, "d", "Dip 1 is done, and Boat lay open in it."),
+    (2, 2, "d", "Dip 1 is done, and Boat lay open in it."),
+    (2, 0, "v", "Dip 2 is done, and Boat lay open in it."),
+    (0, 1, "v", "Dip 2 is done, and Sky wasn't open in it."),
+    (0, 2, "v", "Dip 2 is done, and Sky wasn't open in it."),
+  )
+  var desk = Desk.new(seascape([30, 110]))
+  expect shows(desk.press(down.repeat(area) + right.repeat(dip) + key), reason)
+  expect desk.app.schedule.plan == seascape([30, 110]) and desk.app.dip == dip
+  expect shows(desk.press("u"), "nothing to undo")
+}
+
+test "what's still to come can change, and so can names, tones and the strip" {
+  (area, dip, keys, outcome) = each(
+    (1, 2, "v", "Sea: draw it before dip 1, and leave it open."),
+    (2, 1, "v", "Boat: draw it before dip 1, and varnish it after dip 2."),
+    (0, 1, "n", "Dip 4"),
+    (0, 0, "rline\r", "> Skyline 1 0:30 0:30"),
+    (0, 0, "2", "> Sky 2 1:00 0:30"),
+    (0, 0, "t{erase_line}1m 2m 4m 8m\r", "> Sky 1 1:00 0:30"),
+  )
+  var desk = Desk.new(seascape([30, 110]))
+  screen = desk.press(down.repeat(area) + right.repeat(dip) + keys)
+  expect shows(screen, outcome) and shows(screen, "Gets 0:30✓ 1:50✓")
+}
+
+test "a new area stays out of the done dips, and can be removed" {
+  var desk = Desk.new(seascape([30, 110]))
+  expect shows(desk.press("aGull\r"), "Gull: draw it before dip 3, and leave it open.")
+  expect shows(desk.press("{right}d"), "Dip 2 is done, and Gull wasn't open in it.")
+  expect shows(desk.press("x"), "Removed Gull.")
+  expect desk.app.schedule.plan == seascape([30, 110])
+}
+
+test "once every dip is done, an area needs a new dip" {
+  var desk = Desk.new(seascape([30, 90, 120]))
+  screen = desk.press("a")
+  expect shows(screen, "Every dip is done.") and not shows(screen, "New area")
+  expect shows(desk.press("{right}{right}naGull\r"), "Gull: draw it before dip 4")
+}
+
+test "a done dip is corrected, another is taken back, and both are undone" {
+  var desk = Desk.new(seascape([30, 110]))
+  expect shows(desk.press("f"), "Correct this dip's time")
+  expect shows(desk.press("40s\r"), "0:40✓ 1:50✓ 1:30 >")
+  expect shows(desk.press("{right}p"), "0:40✓ 1:20 2:00 >")
+  expect shows(desk.press("uu"), "0:30✓ 1:50✓ 1:40 >")
 }
 
 test "a table that's too large for the screen follows the cursor" {

@@ -6,7 +6,9 @@ import ./schedule { Schedule }
 import ./strip { BadStrip, Strip }
 import ./times { BadTime }
 
-pub type Question = strip_times | new_area | area_name | dip_length | done_time
+pub type Question = strip_times | new_area | area_name | dip_length | done_time | time_taken
+
+pub type Page = planner | checklist | bath
 
 // The app is copied for each key, so its large parts are Frozen.
 pub type App {
@@ -17,7 +19,7 @@ pub type App {
   // that may have replaced the file all the same.
   pub saved_checklists: List<Frozen<List<u8>>> = [],
   pub is_checklist_unreadable: Bool = false,
-  pub is_showing_checklist: Bool = false,
+  pub readonly page: Page = :planner,
   past: List<Frozen<Plan>> = [],
   // The cursor's row and column. The row is 0 if there are no areas.
   pub readonly area: Size = 0,
@@ -71,6 +73,7 @@ fn App.set_plan(edit self, take plan: Plan) {
   @schedule = Frozen.of(Schedule.new(plan))
   @warnings = Frozen.of(clashes.warnings(@schedule.value))
   @checklist = Frozen.of(checklist.text(@schedule.value))
+  if not @has_areas() { @page = :planner }
 }
 
 // Every edit goes through here. If it's refused, the plan stays as it was and the notice says why.
@@ -102,6 +105,10 @@ pub fn App.undo(edit self) {
   }
 
   @set_plan(earlier.into_owned())
+}
+
+pub fn App.turn_to(edit self, page: Page) {
+  if page is :bath and not @has_areas() { @notice = "Add an area first." } else { @page = page }
 }
 
 pub fn App.move_cursor(edit self, down: Int = 0, right: Int = 0) {
@@ -149,6 +156,8 @@ pub fn App.propose_length(edit self) {
   _ = @change((edit plan) => plan.set_dip(dip, :proposed))
 }
 
+pub fn App.skip_dip(edit self) { _ = @change((edit plan) => plan.finish_dip(0)) }
+
 pub fn App.ask(edit self, question: Question) {
   if question is :new_area and @schedule.plan.strip.patches.is_empty() { return @ask(:strip_times) }
   if question is :new_area and @schedule.plan.next_dip() is none {
@@ -161,7 +170,7 @@ pub fn App.ask(edit self, question: Question) {
     :strip_times => @schedule.plan.strip.as_typed()
     :new_area => ""
     :area_name => Text(@schedule.plan.areas[@area].name)
-    :dip_length | :done_time => ""
+    :dip_length | :done_time | :time_taken => ""
   }
 }
 
@@ -177,6 +186,7 @@ pub fn App.submit_answer(edit self) {
     :new_area => plan.add_area(answer)
     :area_name => plan.rename_area(area, answer)
     :dip_length | :done_time => plan.set_dip(dip, :fixed(times.parse(answer)))
+    :time_taken => plan.finish_dip(times.parse(answer))
   })
 
   if not is_accepted { return }

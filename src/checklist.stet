@@ -41,7 +41,7 @@ pub fn rounds(schedule: Schedule) -> List<Round> {
   done
 }
 
-fn round_for(areas: [Area], dip: Size, length: Int) -> Round {
+pub fn round_for(areas: [Area], dip: Size, length: Int) -> Round {
   claim result.length == length
   claim every area in 0..areas.size { result.draw.has(area) == (areas[area].first_dip == dip) }
   claim every area in 0..areas.size {
@@ -74,7 +74,7 @@ fn heading(warnings: [Text]) -> Text {
 }
 
 // What she does before the plate goes in, in words.
-fn Round.preparation(self, areas: [Area]) -> List<Text> {
+pub fn Round.preparation(self, areas: [Area]) -> List<Text> {
   var tasks = List<Text>()
   for area in @draw { tasks.push("Draw {areas[area].name}") }
   for area in @varnish { tasks.push("Varnish {areas[area].name}") }
@@ -82,7 +82,7 @@ fn Round.preparation(self, areas: [Area]) -> List<Text> {
   tasks
 }
 
-const keep_out = "This dip has no time, so keep the plate out of the bath."
+pub const keep_out = "This dip has no time, so keep the plate out of the bath."
 
 fn steps(schedule: Schedule) -> Text {
   var page = ""

@@ -3,10 +3,15 @@ import io
 import extra/term_ui as ui
 import extra/tui { Run, Style }
 import ./app { App, Question }
+import ./checklist
 import ./grid
 import ./swatches
+import ./times { clock, in_words }
+
+part bath
 
 const warning_rows = 3
+const strong = Style { bold: true }
 
 // How tall a swatch is on a screen with this many rows. On a short one, the table needs the room.
 table swatch_rows_for(rows: Size) -> Size {
@@ -25,10 +30,10 @@ pub fn show(edit app: App, save_checklist: fn(Str) fails io.Error) {
 
   ui.column(height: :fill, padding: (1, 0), () => {
     title_line(app)
-    if app.is_showing_checklist {
-      checklist_page(edit app)
-    } else {
-      ui.with_size((_, rows) => planner(edit app, rows))
+    match app.page {
+      :planner => ui.with_size((_, rows) => planner(edit app, rows))
+      :checklist => checklist_page(edit app)
+      :bath => bath_page(edit app)
     }
   })
 
@@ -90,7 +95,8 @@ fn planner(edit app: App, rows: Size) {
   if ui.is_pressed(:char('a')) { app.ask(:new_area) }
   if ui.is_pressed(:char('t')) { app.ask(:strip_times) }
   if ui.is_pressed(:char('u')) { app.undo() }
-  if ui.is_pressed(:char('c')) { app.is_showing_checklist = true }
+  if ui.is_pressed(:char('c')) { app.turn_to(:checklist) }
+  if ui.is_pressed(:char('b')) { app.turn_to(:bath) }
   key_line("Area", [
     ("a", "add"),
     ("1-9 + -", "tone"),
@@ -108,6 +114,7 @@ fn planner(edit app: App, rows: Size) {
   ])
   key_line("Plan", [
     ("t", "test strip"),
+    ("b", "bath"),
     ("c", "checklist"),
     ("s", "save checklist"),
     ("u", "undo"),
@@ -121,7 +128,7 @@ fn checklist_page(edit app: App) {
   ui.scroll_list("checklist", lines.size, index => ui.text(lines[index]))
   ui.separator()
   notice_line(app)
-  if ui.is_pressed(:char('c')) or ui.is_pressed(:escape) { app.is_showing_checklist = false }
+  if ui.is_pressed(:char('c')) or ui.is_pressed(:escape) { app.turn_to(:planner) }
   key_line("Keys", [("arrows", "scroll"), ("s", "save checklist"), ("c", "back"), ("q", "quit")])
 }
 
@@ -176,8 +183,7 @@ fn area_keys(edit app: App) {
   if ui.is_pressed(:char('x')) { app.remove_area() }
 }
 
-// These get a fixed number of rows, so that many of them can't crowd out the table.
-fn warnings(app: App) {
+fn warning_count_line(app: App, hint: Str) {
   ui.row(gap: 1, () => {
     if not app.warnings.is_empty() {
       ui.label(app.warnings.size.with_noun("warning", "warnings"), style: Style {
@@ -185,12 +191,16 @@ fn warnings(app: App) {
         bold: true,
       })
 
-      ui.label("(c shows the full text)", style: Style { dim: true })
+      ui.label(hint, style: Style { dim: true })
     }
 
     ui.column(width: :fill, () => ui.separator())
   })
+}
 
+// These get a fixed number of rows, so that many of them can't crowd out the table.
+fn warnings(app: App) {
+  warning_count_line(app, hint: "(c shows the full text)")
   ui.column(height: :fixed(warning_rows), style: Style { color: :red }, () => {
     for warning in app.warnings.first_items(warning_rows) { ui.text("! {warning}") }
   })
@@ -202,6 +212,7 @@ table wording(question: Question) -> (Str, Str) {
   :area_name   => ("Rename the area", "What's this part of the picture called?")
   :dip_length  => ("Fix this dip's length", "How long, as in 1:30, 90s or 4m? The other dips will make up for it if they can.")
   :done_time   => ("Correct this dip's time", "How long did it really take, as in 1:30, 90s or 4m? It stays done.")
+  :time_taken  => ("The time that this dip took", "How long was the plate in the bath, as in 1:30, 90s or 4m? The dip is then done.")
 }
 
 fn question_dialog(edit app: App, question: Question) {

@@ -157,7 +157,9 @@ test "no keys break the screen, at any size" (choices: List<u8>, columns: u8, ro
   for choice in choices.first_items(60) {
     events = desk.session.active_events()
     desk.session.send_event(events[choice % events.size])
-    _ = desk.press(if desk.app.question is :dip_length { "{choice}s\r" } else { "" })
+    _ = desk.press(
+      if desk.app.question is :dip_length | :done_time | :time_taken { "{choice}s\r" } else { "" }
+    )
     expect desk.app.dip < desk.app.schedule.plan.dips.size
     expect desk.app.area < desk.app.schedule.plan.areas.size or not desk.app.has_areas()
   }

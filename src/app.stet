@@ -4,7 +4,8 @@ import ./clashes
 import ./plan { Plan, Refusal }
 import ./schedule { Schedule }
 import ./strip { BadStrip, Strip }
-import ./times { BadTime }
+import ./timer { Timer }
+import ./times { BadTime, Seconds }
 
 pub type Question = strip_times | new_area | area_name | dip_length | done_time | time_taken
 
@@ -34,6 +35,8 @@ pub type App {
   // The warnings and the checklist are never those of an earlier schedule.
   claim @warnings.value == clashes.warnings(@schedule.value)
   claim @checklist.value == checklist.text(@schedule.value)
+  // A running timer is never out of sight.
+  claim @schedule.plan.timer is none or @page is :bath
 
 // A plan can't have areas until it has a strip, so a new one starts by asking for that.
 pub fn App.new(take plan: Plan) -> App {
@@ -42,11 +45,14 @@ pub fn App.new(take plan: Plan) -> App {
     schedule,
     warnings: Frozen.of(clashes.warnings(schedule.value)),
     checklist: Frozen.of(checklist.text(schedule.value)),
+    page: if schedule.plan.timer is none { :planner } else { :bath },
     question: if schedule.plan.strip.patches.is_empty() { :strip_times } else { none },
   }
 }
 
 pub fn App.has_areas(self) -> Bool { not @schedule.plan.areas.is_empty() }
+
+pub fn App.is_timing(self) -> Bool { @schedule.plan.timer is not none }
 
 pub fn App.is_on_done_dip(self) -> Bool { @schedule.plan.is_done(@dip) }
 
@@ -73,7 +79,8 @@ fn App.set_plan(edit self, take plan: Plan) {
   @schedule = Frozen.of(Schedule.new(plan))
   @warnings = Frozen.of(clashes.warnings(@schedule.value))
   @checklist = Frozen.of(checklist.text(@schedule.value))
-  if not @has_areas() { @page = :planner }
+  if @schedule.plan.areas.is_empty() { @page = :planner }
+  if @schedule.plan.timer is not none { @page = :bath }
 }
 
 // Every edit goes through here. If it's refused, the plan stays as it was and the notice says why.
@@ -108,6 +115,8 @@ pub fn App.undo(edit self) {
 }
 
 pub fn App.turn_to(edit self, page: Page) {
+  require not @is_timing()
+
   if page is :bath and not @has_areas() { @notice = "Add an area first." } else { @page = page }
 }
 
@@ -156,7 +165,37 @@ pub fn App.propose_length(edit self) {
   _ = @change((edit plan) => plan.set_dip(dip, :proposed))
 }
 
-pub fn App.skip_dip(edit self) { _ = @change((edit plan) => plan.finish_dip(0)) }
+// A dip of no time needs no timer.
+pub fn App.start_dip(edit self, now: Moment) {
+  if @schedule.lengths[@schedule.plan.done_count] == 0 { return @finish_dip(0) }
+  @set_timer(Timer { started_at: now })
+}
+
+pub fn App.stop_timer(edit self, now: Moment) {
+  timer = @schedule.plan.timer else return
+  length = Seconds.of(timer.elapsed(now)) else {
+    @notice = "That's too long for a bath. Press f to type the time that it took."
+    return
+  }
+
+  @finish_dip(length)
+}
+
+pub fn App.cancel_timer(edit self) {
+  @set_timer(none)
+  @notice = "Canceled the timer."
+}
+
+// This isn't a step for undo. A stop is, and the plan that it leaves behind still has the timer.
+fn App.set_timer(edit self, timer: Timer?) {
+  var changed = copy @schedule.plan
+  changed.set_timer(timer)
+  @set_plan(changed)
+}
+
+fn App.finish_dip(edit self, length: Seconds) {
+  _ = @change((edit plan) => plan.finish_dip(length))
+}
 
 pub fn App.ask(edit self, question: Question) {
   if question is :new_area and @schedule.plan.strip.patches.is_empty() { return @ask(:strip_times) }

@@ -1,21 +1,44 @@
 // The page that she has beside her at the bath, with one dip at a time.
 part of view
 
-fn bath_page(edit app: App) {
-  if app.schedule.plan.next_dip() is some(dip) { dip_section(app, dip) } else { done_section(app) }
+// How often the clock is read while the timer runs.
+const tick = 100ms
+
+fn bath_page(edit app: App, now: Moment) {
+  if app.schedule.plan.next_dip() is some(dip) {
+    dip_section(app, dip, now)
+  } else {
+    done_section(app)
+  }
+
   notice_line(app)
-  bath_keys(edit app)
+  if app.is_timing() { timer_keys(edit app, now) } else { waiting_keys(edit app, now) }
 }
 
-fn dip_section(app: App, dip: Size) {
+fn dip_section(app: App, dip: Size, now: Moment) {
   schedule = app.schedule
   length = schedule.lengths[dip]
   ui.label("Dip {dip + 1} of {schedule.lengths.size}  Length {clock(length)}", style: strong)
-  ui.text(if length == 0 { checklist.keep_out } else { "Press f to give the time that it took." })
+  if schedule.plan.timer is some(timer) {
+    _ = ui.every("clock", tick)
+    countdown(length - timer.elapsed(now))
+  } else {
+    ui.text(if length == 0 { checklist.keep_out } else { "Press Space as the plate goes in." })
+  }
+
   step_list(
     app,
     checklist.round_for(schedule.plan.areas, dip, length).preparation(schedule.plan.areas),
   )
+}
+
+fn countdown(left: Int) {
+  if left > 0 {
+    ui.text("{clock(left)} left", style: strong)
+  } else {
+    alarm = Style { color: :red, bold: true, reverse: true }
+    ui.text("Take the plate out!  {clock(-left)} over", style: alarm)
+  }
 }
 
 fn done_section(app: App) {
@@ -38,11 +61,24 @@ fn step_list(app: App, steps: [Text]) {
   ui.separator()
 }
 
-fn bath_keys(edit app: App) {
+fn timer_keys(edit app: App, now: Moment) {
+  key_line("Dip", [
+    ("Enter", "stop the timer"),
+    ("f", "type the time it took"),
+    ("u", "cancel the timer"),
+  ])
+  key_line("Keys", [("arrows", "scroll"), ("q", "quit, and leave the timer running")])
+  if ui.is_pressed(:enter) { app.stop_timer(now) }
+  if ui.is_pressed(:char('f')) { app.ask(:time_taken) }
+  if ui.is_pressed(:char('u')) { app.cancel_timer() }
+}
+
+fn waiting_keys(edit app: App, now: Moment) {
   if app.schedule.plan.next_dip() is some(dip) {
-    if app.schedule.lengths[dip] == 0 and ui.is_pressed(:char(' ')) { app.skip_dip() }
+    action = if app.schedule.lengths[dip] == 0 { "mark it done" } else { "start the timer" }
+    key_line("Dip", [("Space", action), ("f", "type the time it took")])
+    if ui.is_pressed(:char(' ')) { app.start_dip(now) }
     if ui.is_pressed(:char('f')) { app.ask(:time_taken) }
-    key_line("Dip", [("Space", "done"), ("f", "type the time it took")])
   }
 
   if ui.is_pressed(:char('u')) { app.undo() }

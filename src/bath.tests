@@ -52,6 +52,92 @@ test "the page says when all dips are done, and one of no time is done by Space"
   expect shows(desk.press("b"), "0:30✓ 1:30✓ 2:00✓ 0:00✓")
 }
 
+test "the timer counts down and then over, and Enter stops it at the whole seconds" {
+  var desk = Desk.new(seascape())
+  expect shows(desk.press("b "), "0:30 left")
+  expect shows(desk.wait(10s), "0:20 left")
+  expect shows(desk.wait(19_999ms), "0:01 left") and not shows(desk.press(""), "Take the plate")
+  expect shows(desk.wait(1ms), "Take the plate out! 0:00 over")
+  expect shows(desk.wait(15s), "Take the plate out! 0:15 over")
+  _ = desk.wait(900ms)
+
+  screen = desk.press("\r")
+  expect desk.app.schedule.plan == seascape([45])
+  expect shows(screen, "Dip 2 of 3 Length 1:15 Press Space")
+  expect shows(screen, "Varnish Sky Let the varnish dry ! Sky gets 45 s, but its target is 30 s.")
+  expect desk.wait(5s) == screen and desk.press("\r") == screen
+  expect desk.app.schedule.plan == seascape([45])
+}
+
+test "the real time replaces a fixed one, and only then is the checklist out of date" {
+  var desk = Desk.new(seascape())
+  expect shows(desk.press("f0:35\rsb "), "0:35 left")
+  expect not shows(desk.wait(32s), "out of date")
+  screen = desk.press("\r")
+  expect shows(screen, "Dip 2 of 3 Length 1:28") and shows(screen, "checklist is out of date")
+  expect desk.app.schedule.plan == seascape([32])
+
+  // Canceling leaves the length that she fixed.
+  expect shows(desk.press("uub"), "0:35* 1:25")
+}
+
+test "other keys do nothing while the timer runs" {
+  var desk = Desk.new(seascape())
+  _ = desk.press("b ")
+  screen = desk.wait(3s)
+  plan = desk.app.schedule.plan
+  for code in 0..128 {
+    key = "{Char(u8(code))}"
+    if "\rfuq\x03\x1a".contains(key) { continue }
+    expect desk.press(key) == screen and desk.app.schedule.plan == plan
+  }
+
+  expect desk.saved == "" and not desk.session.has_quit()
+}
+
+test "the timer runs on behind the question, and a typed time stops it" {
+  var desk = Desk.new(seascape())
+  _ = desk.press("b f")
+  expect shows(desk.wait(31s), "Take the plate out! 0:01 over")
+  expect shows(desk.press(escape), "0:01 over") and desk.app.question is none
+  expect shows(desk.press("f29s\r"), "Dip 2 of 3 Length 1:31 Press Space")
+  expect desk.app.schedule.plan == seascape([29])
+  expect shows(desk.press("u"), "0:01 over")
+}
+
+test "u cancels a timer or undoes a stop, from either page, and then goes on to older edits" {
+  var desk = Desk.new(seascape())
+  _ = desk.press("rline\rb ")
+  _ = desk.wait(20s)
+  _ = desk.press(each("\r", "\rb", "\r u"))
+  _ = desk.wait(5s)
+  expect shows(desk.press("u"), "Dip 1 of 3 Length 0:30 0:05 left")
+  screen = desk.press("u")
+  expect shows(screen, "Dip 1 of 3 Length 0:30 Press Space") and shows(screen, "Draw Skyline")
+  _ = desk.press("u")
+  expect desk.app.schedule.plan == seascape()
+  expect shows(desk.press("u"), "nothing to undo")
+}
+
+test "no time has passed if the clock reads earlier than the start" {
+  var desk = Desk.new(seascape())
+  _ = desk.press("b ")
+  desk.now -= each(1us, 1h)
+  expect shows(desk.press(""), "0:30 left")
+  _ = desk.press("\r")
+  expect desk.app.schedule.plan == seascape([0])
+}
+
+test "a clock that has jumped past the longest time leaves her to type it" {
+  var desk = Desk.new(seascape())
+  _ = desk.press("b ")
+  desk.now += 1s * 0x1_0000_0000
+  expect shows(desk.press("\r"), "That's too long for a bath.") and desk.app.is_timing()
+  desk.now -= 1s
+  _ = desk.press("\r")
+  expect desk.app.schedule.plan == seascape([0xffff_ffff])
+}
+
 // Dip 1 has 60 areas to draw, and dip 2 has as many to varnish. Each of them gets a warning.
 fn crowded() -> Plan {
   var built = plan_of("1m", 2, [])
@@ -66,7 +152,7 @@ fn crowded() -> Plan {
 
 test "every step and warning can be reached, and the next dip starts at its first step" {
   var desk = Desk.new(crowded(), 80, each(14, 24))
-  for (keys, verb) in [("b", "Draw"), ("f10s\r", "Varnish")] {
+  for (keys, verb) in [(each("b", "b "), "Draw"), ("f10s\r", "Varnish")] {
     var seen = desk.press(keys)
     expect shows(seen, "60 warnings") and shows(seen, "{verb} Wave 0 of")
     for _ in 0..121 { seen += desk.press(down) }
@@ -83,7 +169,10 @@ test "both pages list their keys at 80 by 24" {
     desk.press(""),
     "Plan t test strip b bath c checklist s save checklist u undo q quit",
   )
-  screen = desk.press("b")
-  expect shows(screen, "f type the time it took")
+  var screen = desk.press("b")
+  expect shows(screen, "Dip Space start the timer f type the time it took")
   expect shows(screen, "Keys arrows scroll s save checklist u undo b Esc back q quit")
+  screen = desk.press(" ")
+  expect shows(screen, "Dip Enter stop the timer f type the time it took u cancel the timer")
+  expect shows(screen, "Keys arrows scroll q quit, and leave the timer running")
 }

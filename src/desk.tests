@@ -13,7 +13,12 @@ pub const escape = "\x1b"
 pub const erase_line = "\x15"
 
 // `saved` is the checklist that was last handed over to be saved.
-pub data Desk { app: App, session: ui.Session, saved: Text = "" }
+pub data Desk {
+  app: App,
+  session: ui.Session,
+  saved: Text = "",
+  now: Moment = Moment.from_ms(1_800_000_000_700),
+}
 
 pub fn Desk.new(take plan: Plan, columns: Int = 80, rows: Int = 24) -> Desk {
   Desk { app: App.new(plan), session: ui.Session.new((columns, rows)) }
@@ -23,12 +28,19 @@ pub fn Desk.new(take plan: Plan, columns: Int = 80, rows: Int = 24) -> Desk {
 pub fn Desk.frame_after(edit self, keys: Str) -> Frame {
   @session.send_keys(keys)
   @session.render((edit provider) => with ui.View = edit provider {
-    view.show(edit @app, text => { @saved = text })
+    view.show(edit @app, @now, text => { @saved = text })
   })
 }
 
 // Returns the text on the screen after these keys.
 pub fn Desk.press(edit self, keys: Str) -> Text { @frame_after(keys).text() }
+
+// Returns the text on the screen once this much time has passed.
+pub fn Desk.wait(edit self, time: Duration) -> Text {
+  @now += time
+  @session.advance(time)
+  @press("")
+}
 
 // Opens the checklist and scrolls through it, and returns every row that came into view.
 pub fn Desk.read_checklist(edit self) -> Text {

@@ -41,8 +41,10 @@ fn State.save(edit self, path: Path) {
 
 // A save that fails is shown, and tried again until it works.
 fn State.autosave(edit self, path: Path) {
+  // The start or the end of a dip can't be done over after a crash, so those don't wait.
+  is_urgent = ui.has_changed("is timing", "{@app.is_timing()}")
   if not @has_changes() { return @app.save_problem.clear() }
-  if ui.every("save", save_interval) { @save_or_show_problem(path) }
+  if ui.every("save", save_interval) or is_urgent { @save_or_show_problem(path) }
 
   // Ctrl-Z goes on to suspend the program, and its timers with it.
   ui.intercept_keys(event => {
@@ -77,7 +79,7 @@ fn run_on_screen(edit state: State, path: Path) -> ui.Ending {
     ui.run(edit state, options, (edit draft, edit provider) => with ui.View = edit provider {
       draft.autosave(path)  // This comes first, so that the frame shows how it went.
       if ui.every("checklist", checklist_interval) { draft.check_checklist(path) }
-      view.show(edit draft.app, text => folder.save_checklist(path, text))
+      view.show(edit draft.app, Clock.now(), text => folder.save_checklist(path, text))
     })
   })
 

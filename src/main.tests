@@ -1,13 +1,13 @@
 // These tests run the real main on a simulated machine, where waiting takes no time.
 import extra/tui
 import server/scenarios {
-  CommandResult, HostProcess, becomes_true, power_loss, read_file, run_command, main_host,
-  remove_file, set_disk_fault, start_command, wait, write_file,
+  CommandResult, HostProcess, becomes_true, move_clock, power_loss, read_file, run_command,
+  main_host, remove_file, set_disk_fault, start_command, wait, write_file,
 }
 import ./checklist
-import ./desk { down, right, up }
+import ./desk { down, escape, right, shows, up }
 import ./reading { follow, read_table }
-import ./samples { harbor, plan_of, valley }
+import ./samples { harbor, plan_of, seascape, valley }
 import ./schedule { Schedule }
 
 fn screen(app: HostProcess) -> Text {
@@ -457,5 +457,102 @@ test "the screen says why a save failed, however long the folder's path is" with
     (key, problem) = each(("s", "The checklist isn't saved"), ("x", "Your plan isn't saved"))
     press(app, key, problem)
     expect screen(app).contains("the disk is full")
+  })
+}
+
+fn open_seascape() -> HostProcess {
+  write_file("plate/plan.json", seascape().to_json())
+  open_planner("> Sky")
+}
+
+fn saved_plan() -> Plan {
+  Plan.from_json(read_file("plate/plan.json") else panic("it's missing"))
+}
+
+fn quit(app: HostProcess) {
+  app.type_text("q")
+  expect app.wait_for_exit(2s) == 0
+}
+
+test "done dips are still done when the plate is opened again" with scenarios {
+  scenarios.run(main, autostart: false, () => {
+    first = open_seascape()
+    press(first, "bf30s\rf1:50\r", "Dip 3 of 3")
+    quit(first)
+
+    second = open_planner("0:30✓ 1:50✓ 1:40")
+    press(second, "f40s\r", "0:40✓ 1:50✓ 1:30")
+    press(second, "{right}p", "0:40✓ 1:20  2:00")
+  })
+}
+
+test "the timer runs on while the program is closed" with scenarios {
+  scenarios.run(main, autostart: false, () => {
+    first = open_seascape()
+    first.type_text("b ")
+    wait(5s)
+    quit(first)
+    wait(15s)
+
+    // Opening it takes 0.4 s here, and the keys as long again.
+    second = open_planner("0:10 left")
+    before = screen(second)
+    for key in [" ", "b", escape, "x"] {
+      second.type_text(key)
+      wait(100ms)
+      expect screen(second) == before
+    }
+
+    press(second, "\r", "Dip 2 of 3  Length 1:40")
+    expect saved_plan() == seascape([20])
+    wait(4s)
+    press(second, "u", "0:05 left")
+    press(second, "u", "Press Space")
+    expect saved_plan() == seascape()
+  })
+}
+
+test "a start or a stop that the screen has shown survives a crash at once" with scenarios {
+  scenarios.run(main, autostart: false, () => {
+    is_power_cut = each(false, true)
+    var app = open_seascape()
+    for (keys, at_once, later) in [
+      ("b ", "0:30 left", "0:18 left"),
+      ("\r", "Dip 2 of 3", "0:12✓"),
+    ] {
+      app.type_text(keys)
+      for _ in 0..100 {
+        if not screen(app).contains(at_once) { wait(1ms) }
+      }
+
+      expect screen(app).contains(at_once)
+      if is_power_cut { power_loss() } else { app.signal(:kill) }
+      wait(12s)
+      app = open_planner(later)
+    }
+  })
+}
+
+test "the timer follows the clock when that's set" with scenarios {
+  scenarios.run(main, autostart: false, () => {
+    app = open_seascape()
+    press(app, "b ", "0:30 left")
+    move_clock(1h)
+    press(app, "", "59:30 over")
+    move_clock(-2h)
+    press(app, "", "0:30 left")
+  })
+}
+
+test "a dip is still timed while the plan can't be saved" with scenarios {
+  scenarios.run(main, autostart: false, () => {
+    app = open_seascape()
+    set_disk_fault(:full)
+    press(app, "b ", "Your plan isn't saved")
+    wait(3s)
+    expect shows(screen(app), "Length 0:30 0:27 left")
+    press(app, "\r", "Dip 2 of 3")
+    set_disk_fault(:ok)
+    expect becomes_true(2s, () => saved_plan() == seascape([3]))
   })
 }

@@ -3,6 +3,7 @@
 import json { Json }
 import unicode
 import ./strip { Strip }
+import ./timer { Timer }
 import ./times { Seconds }
 
 pub type Name = Text where is_name(it), "has to be one line of text"
@@ -25,10 +26,13 @@ pub type Plan {
   pub readonly dips: List<Dip> = [:proposed],
   // This many dips are done, from the first on. So none is done while an earlier one isn't.
   pub readonly done_count: Size = 0,
+  // This times the first dip that isn't done.
+  pub readonly timer: Timer? = none,
 }
   claim @dips.size >= 1
   // A done dip is fixed at the time that it really took.
   claim @done_count <= @dips.size and every dip in 0..@done_count { @dips[dip] is :fixed(_) }
+  claim @timer is none or @done_count < @dips.size
   // Every area has a tone from the strip, and lies open for at least one dip.
   claim every area in @areas {
     area.tone < @strip.patches.size and area.first_dip <= area.last_dip < @dips.size
@@ -214,6 +218,7 @@ fn Plan.move_area(edit self, area: Size, first_dip: Size, last_dip: Size) {
 
 // Fixing a done dip corrects its time. Proposing one takes it back, if it's the last that's done.
 pub fn Plan.set_dip(edit self, dip: Size, length: Dip) {
+  require @timer is none
   claim @dips == if succeeds { (old @dips).with_item_at(dip, length) } else { old @dips }
   claim fails == (length is :proposed and dip + 1 < old @done_count)
 
@@ -233,6 +238,13 @@ pub fn Plan.finish_dip(edit self, length: Seconds) {
 
   @dips[@done_count] = :fixed(length)
   @done_count += 1
+  @timer = none
+}
+
+pub fn Plan.set_timer(edit self, timer: Timer?) {
+  require @done_count < @dips.size
+
+  @timer = timer
 }
 
 // Adds a dip right after this one, with the same areas open.
@@ -256,7 +268,7 @@ pub fn Plan.add_dip_after(edit self, dip: Size) {
 }
 
 pub fn Plan.remove_dip(edit self, dip: Size) {
-  require dip < @dips.size
+  require dip < @dips.size and @timer is none
   claim @dips == if succeeds { (old @dips).without(dip) } else { old @dips }
 
   if @is_done(dip) { fail Refusal.dip_is_done(dip) }

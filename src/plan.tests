@@ -123,6 +123,7 @@ test "a plan reads back as it was saved" {
   plan.add_area(`Café "Nord"`)
   plan.set_dip(1, :fixed(45))
   if each(false, true) { plan.finish_dip(32) }
+  plan.set_timer(each(none, Timer { started_at: Moment.from_seconds(1_800_000_000) + 123_456us }))
   expect Plan.from_json(plan.to_json()) == plan
 }
 

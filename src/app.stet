@@ -165,9 +165,12 @@ pub fn App.propose_length(edit self) {
   _ = @change((edit plan) => plan.set_dip(dip, :proposed))
 }
 
+// The length of the first dip that isn't done.
+fn App.next_length(self) -> Int { @schedule.lengths[@schedule.plan.done_count] }
+
 // A dip of no time needs no timer.
 pub fn App.start_dip(edit self, now: Moment) {
-  if @schedule.lengths[@schedule.plan.done_count] == 0 { return @finish_dip(0) }
+  if @next_length() == 0 { return @finish_dip(0) }
   @set_timer(Timer { started_at: now })
 }
 
@@ -179,6 +182,14 @@ pub fn App.stop_timer(edit self, now: Moment) {
   }
 
   @finish_dip(length)
+}
+
+// The bell rings once for each timer, as soon as its time is found to be up.
+pub fn App.ring_if_due(edit self, now: Moment, ring_bell: fn()) {
+  timer = @schedule.plan.timer else return
+  if timer.has_rung or timer.elapsed(now) < @next_length() { return }
+  ring_bell()
+  @set_timer(Timer { ..timer, has_rung: true })
 }
 
 pub fn App.cancel_timer(edit self) {

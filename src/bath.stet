@@ -4,7 +4,9 @@ part of view
 // How often the clock is read while the timer runs.
 const tick = 100ms
 
-fn bath_page(edit app: App, now: Moment) {
+fn bath_page(edit app: App, now: Moment, ring_bell: fn()) {
+  if app.is_timing() and ui.every("clock", tick) { app.ring_if_due(now, ring_bell) }
+
   if app.schedule.plan.next_dip() is some(dip) {
     dip_section(app, dip, now)
   } else {
@@ -20,7 +22,6 @@ fn dip_section(app: App, dip: Size, now: Moment) {
   length = schedule.lengths[dip]
   ui.label("Dip {dip + 1} of {schedule.lengths.size}  Length {clock(length)}", style: strong)
   if schedule.plan.timer is some(timer) {
-    _ = ui.every("clock", tick)
     countdown(length - timer.elapsed(now))
   } else {
     ui.text(if length == 0 { checklist.keep_out } else { "Press Space as the plate goes in." })

@@ -69,6 +69,39 @@ test "the timer counts down and then over, and Enter stops it at the whole secon
   expect desk.app.schedule.plan == seascape([45])
 }
 
+test "the bell rings once at zero, whatever she does afterwards" {
+  var desk = Desk.new(seascape())
+  _ = desk.press(each("b ", "b f"))
+  _ = desk.wait(29_900ms)
+  expect desk.bells == 0
+  _ = desk.wait(100ms)
+  expect desk.bells == 1
+  _ = desk.wait(15s)
+  _ = desk.press(escape)
+
+  // A stop is undone, and the clock goes back through zero.
+  _ = desk.press("\ru")
+  desk.now -= 20s
+  expect shows(desk.wait(1s), "0:04 left")
+  expect shows(desk.wait(10s), "0:06 over") and desk.bells == 1
+}
+
+test "each start has its own bell, and a timer that isn't running has none" {
+  var desk = Desk.new(seascape())
+  _ = desk.press("b ")
+  _ = desk.wait(20s)
+  (stop, resume) = each(("u", " "), ("\r", "u"), ("\r", " "))
+  _ = desk.press(stop)
+  _ = desk.wait(10m)
+  expect desk.bells == 0
+  _ = desk.press(resume)
+  _ = desk.wait(100s)
+  expect desk.bells == 1
+  _ = desk.press("u ")
+  _ = desk.wait(100s)
+  expect desk.bells == 2
+}
+
 test "the real time replaces a fixed one, and only then is the checklist out of date" {
   var desk = Desk.new(seascape())
   expect shows(desk.press("f0:35\rsb "), "0:35 left")

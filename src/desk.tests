@@ -17,6 +17,7 @@ pub data Desk {
   app: App,
   session: ui.Session,
   saved: Text = "",
+  bells: Int = 0,
   now: Moment = Moment.from_ms(1_800_000_000_700),
 }
 
@@ -28,7 +29,7 @@ pub fn Desk.new(take plan: Plan, columns: Int = 80, rows: Int = 24) -> Desk {
 pub fn Desk.frame_after(edit self, keys: Str) -> Frame {
   @session.send_keys(keys)
   @session.render((edit provider) => with ui.View = edit provider {
-    view.show(edit @app, @now, text => { @saved = text })
+    view.show(edit @app, @now, () => { @bells += 1 }, text => { @saved = text })
   })
 }
 

@@ -72,6 +72,8 @@ fn State.check_checklist(edit self, path: Path) {
   @app.note_checklist_file(found)
 }
 
+fn ring_bell() { _ = ScreenIo.draw("\x07") }
+
 // Takes over the terminal, runs the view until it ends, and then puts the terminal back.
 fn run_on_screen(edit state: State, path: Path) -> ui.Ending {
   (ending, received) = terminal.full_screen(time_to_stop, screen => with ScreenIo = screen.io() {
@@ -79,7 +81,12 @@ fn run_on_screen(edit state: State, path: Path) -> ui.Ending {
     ui.run(edit state, options, (edit draft, edit provider) => with ui.View = edit provider {
       draft.autosave(path)  // This comes first, so that the frame shows how it went.
       if ui.every("checklist", checklist_interval) { draft.check_checklist(path) }
-      view.show(edit draft.app, Clock.now(), text => folder.save_checklist(path, text))
+      view.show(
+        edit draft.app,
+        Clock.now(),
+        () => ring_bell(),
+        text => folder.save_checklist(path, text),
+      )
     })
   })
 

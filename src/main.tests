@@ -556,3 +556,21 @@ test "a dip is still timed while the plan can't be saved" with scenarios {
     expect becomes_true(2s, () => saved_plan() == seascape([3]))
   })
 }
+
+test "the terminal's bell rings once, in whichever run finds that the time is up" with scenarios {
+  scenarios.run(main, autostart: false, () => {
+    first = open_seascape()
+    first.type_text("b ")
+    wait(29_950ms)
+    expect not first.terminal_output().contains("\x07")
+    stays = each(true, false)
+    if stays { wait(200ms) }
+    quit(first)
+    expect first.terminal_output().count("\x07") == if stays { 1 } else { 0 }
+
+    wait(15s)
+    second = open_planner("Take the plate out!  0:15 over")
+    wait(2s)
+    expect second.terminal_output().count("\x07") == if stays { 0 } else { 1 }
+  })
+}

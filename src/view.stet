@@ -21,7 +21,7 @@ table swatch_rows_for(rows: Size) -> Size {
 }
 
 // This runs again after every key or timer, so change the state only inside a handler.
-pub fn show(edit app: App, now: Moment, save_checklist: fn(Str) fails io.Error) {
+pub fn show(edit app: App, now: Moment, ring_bell: fn(), save_checklist: fn(Str) fails io.Error) {
   // A notice lasts until the next key, which then goes on to its own handler.
   ui.intercept_keys(_ => {
     app.notice.clear()
@@ -33,7 +33,7 @@ pub fn show(edit app: App, now: Moment, save_checklist: fn(Str) fails io.Error) 
     match app.page {
       :planner => ui.with_size((_, rows) => planner(edit app, rows))
       :checklist => checklist_page(edit app)
-      :bath => bath_page(edit app, now)
+      :bath => bath_page(edit app, now, ring_bell)
     }
   })
 

@@ -4,11 +4,14 @@ part of view
 // How often the clock is read while the timer runs.
 const tick = 100ms
 
+// The large digits leave this many rows for the dip's heading and a few of its steps.
+const other_rows = 10
+
 fn bath_page(edit app: App, now: Moment, ring_bell: fn()) {
   if app.is_timing() and ui.every("clock", tick) { app.ring_if_due(now, ring_bell) }
 
   if app.schedule.plan.next_dip() is some(dip) {
-    dip_section(app, dip, now)
+    ui.with_size((columns, rows) => dip_section(app, dip, now, columns, rows))
   } else {
     done_section(app)
   }
@@ -17,12 +20,12 @@ fn bath_page(edit app: App, now: Moment, ring_bell: fn()) {
   if app.is_timing() { timer_keys(edit app, now) } else { waiting_keys(edit app, now) }
 }
 
-fn dip_section(app: App, dip: Size, now: Moment) {
+fn dip_section(app: App, dip: Size, now: Moment, columns: Size, rows: Size) {
   schedule = app.schedule
   length = schedule.lengths[dip]
   ui.label("Dip {dip + 1} of {schedule.lengths.size}  Length {clock(length)}", style: strong)
   if schedule.plan.timer is some(timer) {
-    countdown(length - timer.elapsed(now))
+    countdown(length - timer.elapsed(now), columns, rows - other_rows)
   } else {
     ui.text(if length == 0 { checklist.keep_out } else { "Press Space as the plate goes in." })
   }
@@ -33,13 +36,21 @@ fn dip_section(app: App, dip: Size, now: Moment) {
   )
 }
 
-fn countdown(left: Int) {
+// The words come first, where the dialog for `f` doesn't cover them.
+fn countdown(left: Int, columns: Int, rows: Int) {
+  time = clock(left.abs())
+  style = Style { color: if left > 0 { :usual } else { :red }, bold: true }
   if left > 0 {
-    ui.text("{clock(left)} left", style: strong)
+    ui.text("{time} left", style: style)
   } else {
-    alarm = Style { color: :red, bold: true, reverse: true }
-    ui.text("Take the plate out!  {clock(-left)} over", style: alarm)
+    ui.text("Take the plate out!  {time} over", style: Style { ..style, reverse: true })
   }
+
+  large = digits.enlarge(if left < 0 { "+{time}" } else { time }, columns, rows)
+  if large.is_empty() { return }
+  ui.column(padding: (0, 1), style: style, () => {
+    for line in large { ui.label(line, align: :center) }
+  })
 }
 
 fn done_section(app: App) {

@@ -1,4 +1,5 @@
 import ./desk { Desk, down, escape, right, shows }
+import ./digits
 import ./plan { Plan }
 import ./samples { plan_of, seascape }
 
@@ -67,6 +68,18 @@ test "the timer counts down and then over, and Enter stops it at the whole secon
   expect shows(screen, "Varnish Sky Let the varnish dry ! Sky gets 45 s, but its target is 30 s.")
   expect desk.wait(5s) == screen and desk.press("\r") == screen
   expect desk.app.schedule.plan == seascape([45])
+}
+
+test "the time is in large digits too, where there's room" {
+  (columns, rows, height) = each((80, 24, 10), (80, 19, 5), (40, 24, 5), (80, 18, 0), (24, 24, 0))
+  var desk = Desk.new(seascape(), columns, rows)
+  _ = desk.press("b ")
+  for (time, small, large) in [(10s, "0:20 left", "0:20"), (35s, "0:15 over", "+0:15")] {
+    screen = desk.wait(time)
+    expect shows(screen, small) and shows(screen, "Draw Sky Draw Sea Draw Boat")
+    expect screen.lines().filter(line => line.contains("█")).map(line => Text(line.trim()))
+      == digits.enlarge(large, 1000, height).map(line => Text(line.trim()))
+  }
 }
 
 test "the bell rings once at zero, whatever she does afterwards" {

@@ -4,6 +4,7 @@ import extra/term_ui as ui
 import extra/tui { Run, Style }
 import ./app { App, Question }
 import ./checklist
+import ./digits
 import ./grid
 import ./swatches
 import ./times { clock, in_words }

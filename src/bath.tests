@@ -1,7 +1,7 @@
-import ./desk { Desk, down, escape, right, shows }
+import ./desk { Desk, down, escape, left, right, shows, up }
 import ./digits
 import ./plan { Plan }
-import ./samples { plan_of, seascape }
+import ./samples { names_open_in, plan_of, seascape }
 
 test "b shows the first dip that isn't done, and b or Esc goes back" {
   var desk = Desk.new(seascape())
@@ -221,4 +221,71 @@ test "both pages list their keys at 80 by 24" {
   screen = desk.press(" ")
   expect shows(screen, "Dip Enter stop the timer f type the time it took u cancel the timer")
   expect shows(screen, "Keys arrows scroll q quit, and leave the timer running")
+}
+
+// The length of each done dip, and the areas that lay open in it.
+fn bites(desk: Desk) -> List<(Int, List<Text>)> {
+  schedule = desk.app.schedule
+  List.filled_by(
+    schedule.plan.done_count,
+    dip => (schedule.lengths[dip], names_open_in(schedule.plan, dip)),
+  )
+}
+
+test "whatever she presses, what's bitten stays bitten unless she says otherwise" (
+  choices: [u8; 40],
+) {
+  keys = [
+    up,
+    down,
+    left,
+    right,
+    "d",
+    "v",
+    "x",
+    "n",
+    "X",
+    "p",
+    "a",
+    "f",
+    "1",
+    "4",
+    "t",
+    "u",
+    "b",
+    "b",
+    " ",
+    "\r",
+  ]
+  var desk = Desk.new(seascape([40])), earlier = List.filled(1, bites(desk))
+  for number, choice in choices {
+    _ = desk.wait(7s)
+    key = keys[choice % keys.size]
+    (app, before) = (copy desk.app, bites(desk))
+    _ = desk.press(key)
+    question = desk.app.question
+    if question is :new_area { _ = desk.press("Gull {number}\r") }
+    if question is :strip_times { _ = desk.press(" {number + 5}m\r") }
+    if question is :dip_length | :done_time | :time_taken { _ = desk.press("{choice}s\r") }
+
+    var expected = copy before
+    after = bites(desk)
+    if key == "u" and not app.is_timing() {
+      expect earlier.has(after)
+      continue
+    } else if app.page is :planner {
+      if key == "p" and app.dip + 1 == before.size { _ = expected.pop() }
+      if key == "f" and app.dip < before.size { expected[app.dip].0 = choice }
+    } else if app.schedule.plan.next_dip() is some(dip) {
+      open = names_open_in(app.schedule.plan, dip)
+      if key == "f" { expected.push((choice, open)) }
+      if key == " " and app.schedule.lengths[dip] == 0 { expected.push((0, open)) }
+      if key == "\r" and app.schedule.plan.timer is some(timer) {
+        expected.push(((desk.now - timer.started_at) / 1s, open))
+      }
+    }
+
+    expect after == expected
+    earlier.push(after)
+  }
 }

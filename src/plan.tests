@@ -1,4 +1,4 @@
-import ./samples { harbor, seascape }
+import ./samples { Sketch, harbor, names_open_in, seascape }
 
 fn Plan.spans(self) -> List<(Int, Int)> {
   @areas.map(area => (area.first_dip + 1, area.last_dip + 1))
@@ -116,6 +116,40 @@ test "a new area is open from the first dip that isn't done, and needs one" {
 
   // This would push its drawing along.
   expect plan.varnish_after(3, 2) fails :was_covered("Gull", 2)
+}
+
+type Move = draw | varnish | remove
+
+// Returns whether the move was allowed.
+fn Plan.make(edit self, move: Move, area: Size, dip: Size) -> Bool {
+  match move {
+    :draw => @draw_before(area, dip)
+    :varnish => @varnish_after(area, dip)
+    :remove => @remove_area(area)
+  } catch _ {
+    return false
+  }
+
+  true
+}
+
+test "a move is refused just when it would change which areas lay open in a done dip" (
+  sketch: Sketch,
+  move: Move,
+) {
+  before = sketch.plan()
+  for area in 0..before.areas.size {
+    for dip in 0..before.dips.size {
+      var plan = copy before, free = Sketch { ..sketch, done: 0 }.plan()
+      expect free.make(move, area, dip)
+      is_harmless = every done in 0..before.done_count {
+        names_open_in(free, done) == names_open_in(before, done)
+      }
+
+      expect plan.make(move, area, dip) == is_harmless
+      expect plan.areas == if is_harmless { free.areas } else { before.areas }
+    }
+  }
 }
 
 test "a plan reads back as it was saved" {

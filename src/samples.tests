@@ -56,6 +56,10 @@ pub fn valley() -> Plan {
   built
 }
 
+pub fn names_open_in(plan: Plan, dip: Int) -> List<Text> {
+  plan.areas.filter(area => area.first_dip <= dip <= area.last_dip).map(area => Text(area.name))
+}
+
 type Tone = Int where 1 <= it <= 9
 type Place = Int where 0 <= it < 14
 type Length = Int where 0 <= it <= 7200

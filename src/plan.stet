@@ -39,10 +39,26 @@ pub type Plan {
   }
   // Only an edit of the dips can touch a length that she fixed.
   claim every method except [set_dip, add_dip_after, remove_dip, finish_dip] { @dips == old @dips }
+  // What's bitten stays bitten. The edits that are left out say what they do in their own claims.
+  claim every method except [set_dip, finish_dip] { @done_count == old @done_count }
+  claim every method except [set_dip] {
+    every dip in 0..old @done_count { dip < @dips.size and @dips[dip] == (old @dips)[dip] }
+  }
+  claim every method except [rename_area] {
+    every dip in 0..old @done_count {
+      every name: Text {
+        lay_open(@areas, name, dip) == lay_open(old @areas, name, dip)
+      }
+    }
+  }
   // A plan with two areas of one name couldn't be opened again.
   claim every method {
     if has_distinct_names(old @areas) { has_distinct_names(@areas) }
   }
+
+spec fn lay_open(areas: [Area], name: Str, dip: Int) -> Bool {
+  any area in areas { area.name == name and area.first_dip <= dip <= area.last_dip }
+}
 
 pub spec fn has_distinct_names(areas: [Area]) -> Bool {
   every later in 0..areas.size {
@@ -163,6 +179,9 @@ pub fn Plan.add_area(edit self, typed: Str) {
 }
 
 pub fn Plan.rename_area(edit self, area: Size, typed: Str) {
+  claim @areas
+    == (old @areas).with_item_at(area, Area { ..(old @areas)[area], name: @areas[area].name })
+
   @areas[area].name = @free_name(typed, owner: area)
 }
 
@@ -221,6 +240,8 @@ pub fn Plan.set_dip(edit self, dip: Size, length: Dip) {
   require @timer is none
   claim @dips == if succeeds { (old @dips).with_item_at(dip, length) } else { old @dips }
   claim fails == (length is :proposed and dip + 1 < old @done_count)
+  claim @done_count
+    == if length is :proposed and dip + 1 == old @done_count { dip } else { old @done_count }
 
   if length is :proposed {
     if @is_done(dip + 1) { fail Refusal.not_last_done(@done_count - 1) }

@@ -2,8 +2,9 @@
 """Runs the built program on a real terminal device, with a far larger plan than a plate needs.
 
 However it's stopped, and whatever is in the checklist's place, it has to save the last change and
-put the terminal back.
+put the terminal back. A dip's timer has to follow the real clock through Ctrl-Z and a crash.
 """
+import contextlib
 import fcntl
 import json
 import os
@@ -20,7 +21,7 @@ AREAS = 200
 DIPS = 50
 
 
-def write_plan(folder):
+def write_plan(folder, first_dip="proposed"):
     chance = random.Random(1)
     areas = []
     for number in range(AREAS):
@@ -28,9 +29,10 @@ def write_plan(folder):
         tone = chance.randrange(12)
         areas.append({"name": f"Area {number}", "tone": tone, "first_dip": first, "last_dip": last})
     patches = [int(20 * 1.5**tone) for tone in range(12)]
+    dips = [first_dip] + ["proposed"] * (DIPS - 1)
     os.mkdir(folder)
     with open(f"{folder}/plan.json", "w") as file:
-        json.dump({"strip": {"patches": patches}, "areas": areas, "dips": ["proposed"] * DIPS}, file)
+        json.dump({"strip": {"patches": patches}, "areas": areas, "dips": dips}, file)
 
 
 def wait_for(terminal, text):
@@ -43,10 +45,15 @@ def wait_for(terminal, text):
             output += os.read(terminal, 1 << 16)
 
 
-def run(folder, at_start, after_saving, stop, exit_code):
-    """Waits for `at_start`, removes an area, presses s, and stops it once it shows `after_saving`."""
+def open_terminal():
     terminal, device = pty.openpty()
     fcntl.ioctl(terminal, termios.TIOCSWINSZ, struct.pack("HHHH", 24, 80, 0, 0))
+    return terminal, device
+
+
+def run(folder, at_start, after_saving, stop, exit_code):
+    """Waits for `at_start`, removes an area, presses s, and stops it once it shows `after_saving`."""
+    terminal, device = open_terminal()
     mode = termios.tcgetattr(device)
     child = subprocess.Popen([os.environ["PROGRAM"], folder], stdin=device, stdout=device)
     try:
@@ -84,6 +91,49 @@ def check_unreadable(folder, make_checklist):
     assert sorted(os.listdir(folder)) == ["checklist.txt", "plan.json"]
 
 
+@contextlib.contextmanager
+def until_killed(folder):
+    terminal, device = open_terminal()
+    command = [os.environ["PROGRAM"], folder]
+
+    # Ctrl-Z may stop its whole process group, so it gets its own.
+    child = subprocess.Popen(command, stdin=device, stdout=device, preexec_fn=os.setpgrp)
+    try:
+        yield terminal, child
+    finally:
+        child.kill()
+        child.wait()
+
+
+def press(terminal, keys, text):
+    """Returns a time before the program got the keys, and one after."""
+    before = time.time()
+    os.write(terminal, keys)
+    wait_for(terminal, text)
+    return before, time.time()
+
+
+def check_timer(folder):
+    write_plan(folder, {"fixed": 3})
+    with until_killed(folder) as (terminal, child):
+        wait_for(terminal, b"Planner")
+        start = press(terminal, b"b ", b"running")
+        press(terminal, b"\x1a", b"\x1b[?1049l")
+        time.sleep(3)
+        child.send_signal(signal.SIGCONT)
+        wait_for(terminal, b"\x07")
+
+    with until_killed(folder) as (terminal, child):
+        wait_for(terminal, b"over")
+        stop = press(terminal, b"\r", b"undo")
+
+    with open(f"{folder}/plan.json") as file:
+        plan = json.load(file)
+    assert plan["done_count"] == 1 and "timer" not in plan
+    assert int(stop[0] - start[1]) <= plan["dips"][0]["fixed"] <= int(stop[1] - start[0])
+
+
+check_timer("timed")
 check("quit", b"q", 0)
 check("interrupted", b"\x03", 130)
 check("terminated", signal.SIGTERM, -signal.SIGTERM)

@@ -1,7 +1,7 @@
 # Notes
 
 ## Open questions about the spec
-None.
+Should `o` throw away the lengths that you fixed? The ticket says that the program proposes the lengths, but it doesn't lift rule 6 or rule 9, so those win. For now, a fixed or done dip keeps its length if the usual order has the same areas open in the dip of that number. Otherwise `o` is refused, and names the dip. `p` frees a fixed one.
 
 ## Rules that must always hold
 1. An area's time is exactly the sum of the dips during which it lay open.
@@ -14,6 +14,8 @@ None.
 8. Every area that misses its target by more than a quarter is named in some warning.
 9. What's bitten stays bitten. A done dip keeps its length, and the areas that lay open in it, unless I correct its time, take it back or undo.
 10. No dip is done while an earlier one isn't.
+11. `o` never changes an area's name or tone, or the test strip.
+12. One `u` brings back exactly the plan that I had before `o` changed it.
 
 ## Other rules
 - Times are whole seconds, up to 2^32 - 1, and are typed as `1:30`, `90s` or `4m`. A bare number other than 0 is refused, since its unit would be a guess.
@@ -24,6 +26,8 @@ None.
 - A darker area that gets the same time as a lighter one is named too, in different words.
 - A new area has the lightest tone, and is open from the first dip that isn't done to the last. A new dip has the same areas open as the one before it.
 - Moving an area's drawing past its varnishing, or the other way, pushes the other step along. A dip that's an area's only one can't be removed.
+- `o` gives each tone in use one dip, and counts the done dips among them. A fixed or done dip that it keeps may not suit its tone, so an area can then miss its target, and is warned of as usual.
+- After `o`, the rows and the cursor stay where they were, or the cursor goes to the last dip if there are too few. If `o` would change nothing but a fixed length, or nothing at all, it says that the plan is already in that order, and isn't a step of undo. It needs an area, and works only in the planner.
 - When targets conflict, the areas involved that aren't overbitten share the miss as a ratio: targets of 1 and 4 minutes in one dip get about 2. A miss of more than a hundredfold isn't shared evenly.
 - An overbitten area still shows its true target and time, and counts in the warnings.
 - Where lengths are still free, overbitten areas get as little more as they can, and only then do later dips. If one of two overbitten areas has to get more, the upper row is spared. A dip of no time stays on the checklist for its drawing and varnishing, and says to keep the plate out of the bath.

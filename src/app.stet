@@ -117,7 +117,11 @@ pub fn App.undo(edit self) {
 pub fn App.turn_to(edit self, page: Page) {
   require not @is_timing()
 
-  if page is :bath and not @has_areas() { @notice = "Add an area first." } else { @page = page }
+  if page is :bath and not @has_areas() {
+    @notice = Refusal.no_areas.message()
+  } else {
+    @page = page
+  }
 }
 
 pub fn App.move_cursor(edit self, down: Int = 0, right: Int = 0) {

@@ -38,7 +38,9 @@ pub type Plan {
     area.tone < @strip.patches.size and area.first_dip <= area.last_dip < @dips.size
   }
   // Only an edit of the dips can touch a length that she fixed.
-  claim every method except [set_dip, add_dip_after, remove_dip, finish_dip] { @dips == old @dips }
+  claim every method except [set_dip, add_dip_after, remove_dip, finish_dip, lay_out] {
+    @dips == old @dips
+  }
   // What's bitten stays bitten. The edits that are left out say what they do in their own claims.
   claim every method except [set_dip, finish_dip] { @done_count == old @done_count }
   claim every method except [set_dip] {
@@ -74,10 +76,12 @@ pub type Refusal =
   | bad_name
   | name_taken(Text)
   | no_strip
+  | no_areas
   | no_such_tone
   | tone_in_use(Area)
   | only_dip
   | only_dip_of(Text)
+  | dip_is_fixed(Size)
   | all_done
   | dip_is_done(Size)
   | not_last_done(Size)
@@ -90,10 +94,12 @@ pub fn Refusal.message(self) -> Text {
     :bad_name => "Type a name, on one line."
     :name_taken(name) => "There's already an area called {name}."
     :no_strip => "Enter your test strip first."
+    :no_areas => "Add an area first."
     :no_such_tone => "Your test strip doesn't have that tone."
     :tone_in_use(area) => "{area.name} has tone {area.tone + 1}, which this strip doesn't have."
     :only_dip => "A plan needs at least one dip."
     :only_dip_of(name) => "This is the only dip that bites {name}. Move that area first."
+    :dip_is_fixed(dip) => "You fixed dip {dip + 1}, which this would replace. Press p on it first."
     :all_done => "Every dip is done. Press n on the last one to add another first."
     :dip_is_done(dip) => "Dip {dip + 1} is done, so it can't be removed."
     :not_last_done(last) => "Only the last done dip can be taken back, and that's dip {last + 1}."
@@ -224,15 +230,18 @@ pub fn Plan.varnish_after(edit self, area: Size, dip: Size) {
 fn Plan.move_area(edit self, area: Size, first_dip: Size, last_dip: Size) {
   require first_dip <= last_dip < @dips.size
 
-  current = @areas[area]
+  @check_move(@areas[area], first_dip, last_dip)
+  @areas[area].first_dip = first_dip
+  @areas[area].last_dip = last_dip
+}
+
+// Fails if the move would change whether the area lay open in a done dip.
+fn Plan.check_move(self, current: Area, first_dip: Size, last_dip: Size) {
   for dip in 0..@done_count {
     will_be_open = first_dip <= dip <= last_dip
     if current.is_open_in(dip) and not will_be_open { fail Refusal.was_open(current.name, dip) }
     if will_be_open and not current.is_open_in(dip) { fail Refusal.was_covered(current.name, dip) }
   }
-
-  @areas[area].first_dip = first_dip
-  @areas[area].last_dip = last_dip
 }
 
 // Fixing a done dip corrects its time. Proposing one takes it back, if it's the last that's done.
@@ -303,4 +312,42 @@ pub fn Plan.remove_dip(edit self, dip: Size) {
     if area.first_dip > dip { area.first_dip -= 1 }
     if area.last_dip >= dip { area.last_dip -= 1 }
   }
+}
+
+// Lays out the usual order, which has a dip for each tone in use, lightest first. Every area is
+// drawn at the start, and varnished after the dip of its tone.
+pub fn Plan.lay_out(edit self) {
+  require @timer is none
+  claim every dip, length in old @dips {
+    if length is :fixed(_) { dip < @dips.size and @dips[dip] == length }
+  }
+
+  if @areas.is_empty() { fail Refusal.no_areas }
+  tones = tones_in_use(@areas)
+  areas = @areas.map(area => {
+    last_dip = tones.find(area.tone) else panic("every area's tone is in use")
+    Area { ..area, first_dip: 0, last_dip }
+  })
+
+  for index, area in areas { @check_move(@areas[index], area.first_dip, area.last_dip) }
+
+  // A length that's fixed or done was meant for the areas in its dip, so that dip has to stay.
+  for dip, length in @dips {
+    if length is :proposed or (dip < tones.size and opens_same(@areas, areas, dip)) { continue }
+    fail if @is_done(dip) { Refusal.dip_is_done(dip) } else { Refusal.dip_is_fixed(dip) }
+  }
+
+  @dips = List.filled_by(tones.size, dip => if dip < @dips.size { @dips[dip] } else { :proposed })
+  @areas = areas
+}
+
+// Each tone that some area has, lightest first.
+fn tones_in_use(areas: [Area]) -> List<Size> {
+  var tones = areas.map(area => area.tone).sorted()
+  tones.dedup()
+  tones
+}
+
+fn opens_same(before: [Area], after: [Area], dip: Size) -> Bool {
+  every index, area in before { area.is_open_in(dip) == after[index].is_open_in(dip) }
 }

@@ -1,4 +1,4 @@
-import ./samples { Sketch, harbor, names_open_in, seascape }
+import ./samples { Sketch, harbor, names_open_in, plan_of, seascape }
 
 fn Plan.spans(self) -> List<(Int, Int)> {
   @areas.map(area => (area.first_dip + 1, area.last_dip + 1))
@@ -150,6 +150,55 @@ test "a move is refused just when it would change which areas lay open in a done
       expect plan.areas == if is_harmless { free.areas } else { before.areas }
     }
   }
+}
+
+test "the usual order has a dip for each tone in use, and every area is drawn at the start" {
+  var plan = harbor()
+  for _ in 0..each(0, 3) { plan.add_dip_after(0) }
+  plan.lay_out()
+  expect plan.spans() == [(1, 1), (1, 2), (1, 3), (1, 2)]
+  expect plan.dips == [:proposed, :proposed, :proposed]
+}
+
+test "the usual order needs an area" {
+  var plan = plan_of("1m", 2, [])
+  expect plan.lay_out() fails :no_areas
+  expect plan.dips.size == 2
+}
+
+test "a fixed or done dip that the usual order has too keeps its length" {
+  var plan = seascape([40])
+  plan.set_tone(1, 3)
+  plan.set_tone(2, 1)
+  plan.set_dip(1, :fixed(45))
+  plan.lay_out()
+  expect plan.spans() == [(1, 1), (1, 3), (1, 2)]
+  expect plan.dips == [:fixed(40), :fixed(45), :proposed] and plan.done_count == 1
+}
+
+test "the usual order is refused if it would drop a fixed dip, or open other areas in it" {
+  var plan = harbor()
+  plan.add_dip_after(2)
+  dip = each(0..4)
+  plan.set_dip(dip, :fixed(45))
+  before = copy plan
+  expect plan.lay_out() fails :dip_is_fixed(refused) and refused == dip
+  expect plan == before
+}
+
+test "the usual order is refused if it would change what's bitten" {
+  var late = seascape([30]), paler = seascape([30, 90]), darker = seascape([30, 90])
+  late.add_area("Gull")
+  expect late.lay_out() fails :was_covered("Gull", 0)
+  paler.set_tone(1, 0)
+  expect paler.lay_out() fails :was_open("Sea", 1)
+  darker.set_tone(0, 3)
+  expect darker.lay_out() fails :was_covered("Sky", 1)
+
+  // Nothing lay open in dip 2, but it's done all the same.
+  var idle = plan_of("1m", 2, [("Sky", 1, 1, 1)])
+  for length in [60, 0] { idle.finish_dip(length) }
+  expect idle.lay_out() fails :dip_is_done(1)
 }
 
 test "a plan reads back as it was saved" {

@@ -169,6 +169,16 @@ pub fn App.propose_length(edit self) {
   _ = @change((edit plan) => plan.set_dip(dip, :proposed))
 }
 
+pub fn App.lay_out(edit self) {
+  step_count = @past.size
+  if not @change((edit plan) => plan.lay_out()) { return }
+  @notice = if @past.size == step_count {
+    "The plan is already in that order."
+  } else {
+    "Laid out {@schedule.plan.dips.size.with_noun("dip", "dips")}. Press u to undo."
+  }
+}
+
 // The length of the first dip that isn't done.
 fn App.next_length(self) -> Int { @schedule.lengths[@schedule.plan.done_count] }
 

@@ -300,6 +300,27 @@ test "s saves the checklist, and a later run knows when it's out of date" with s
   })
 }
 
+test "a change of tone leaves the order alone until the next o, which is saved" with scenarios {
+  scenarios.run(main, autostart: false, () => {
+    first = open_planner("Your test strip")
+    press(first, "30s 1m 2m 4m\raSky\raSea\r3aBoat\r4o", "Laid out 3 dips.")
+    press(first, "s", "Saved checklist.txt")
+    press(first, "{up}{up}4", "> Sky       4")
+    expect read_table(screen(first)).columns.size == 3
+    expect shows(screen(first), "Sky: draw it before dip 1, and varnish it after dip 1.")
+
+    press(first, "o", "Laid out 2 dips.")
+    expect shows(screen(first), "The saved checklist is out of date")
+    table = read_table(screen(first))
+    expect table.columns.map(column => column.length) == [120, 120]
+    quit(first)
+
+    expect read_table(screen(open_planner("> Sky"))) == table
+    expect saved_plan()
+      == plan_of("30s 1m 2m 4m", 2, [("Sky", 4, 1, 2), ("Sea", 3, 1, 1), ("Boat", 4, 1, 2)])
+  })
+}
+
 test "a plan that can't be saved doesn't hide that the checklist is out of date" with scenarios {
   scenarios.run(main, autostart: false, () => {
     app = open_harbor()

@@ -94,6 +94,7 @@ fn planner(edit app: App, rows: Size) {
   notice_line(app)
 
   if ui.is_pressed(:char('a')) { app.ask(:new_area) }
+  if ui.is_pressed(:char('o')) { app.lay_out() }
   if ui.is_pressed(:char('t')) { app.ask(:strip_times) }
   if ui.is_pressed(:char('u')) { app.undo() }
   if ui.is_pressed(:char('c')) { app.turn_to(:checklist) }
@@ -103,7 +104,8 @@ fn planner(edit app: App, rows: Size) {
     ("1-9 + -", "tone"),
     ("r", "rename"),
     ("x", "remove"),
-    ("arrows", "move the cursor"),
+    ("o", "usual order"),
+    ("arrows", "cursor"),
   ])
   key_line("Dip", [
     ("n", "new"),

@@ -1,6 +1,6 @@
 import ./desk { Desk, down, erase_line, escape, left, right, shows, up }
 import ./plan { Plan }
-import ./reading { Miss, Pair, Warnings, read_warnings }
+import ./reading { Miss, Pair, Warnings, read_table, read_warnings }
 import ./samples { Sketch, harbor, plan_of, seascape, valley }
 
 test "a new plan asks for the strip, and then takes areas and their tones" {
@@ -140,6 +140,117 @@ test "a done dip is corrected, another is taken back, and both are undone" {
   expect shows(desk.press("40s\r"), "0:40✓ 1:50✓ 1:30 >")
   expect shows(desk.press("{right}p"), "0:40✓ 1:20 2:00 >")
   expect shows(desk.press("uu"), "0:30✓ 1:50✓ 1:40 >")
+}
+
+fn single_dip() -> Plan {
+  plan_of("30s 1m 2m 4m", 1, [("Sky", 1, 1, 1), ("Sea", 3, 1, 1), ("Boat", 4, 1, 1)])
+}
+
+test "o lays out the usual order, which gives each area its target" {
+  var desk = Desk.new(single_dip())
+  expect shows(desk.press(""), "2 warnings")
+  screen = desk.press("o")
+  expect shows(screen, "Laid out 3 dips. Press u to undo.") and not shows(screen, "warning")
+  expect shows(screen, "Gets 0:30 1:30 2:00 > Sky 1 0:30 0:30 D━━━━V · ·")
+  expect shows(screen, "Sea 3 2:00 2:00 D━━━━━━━━━━V · Boat 4 4:00 4:00 D━━━━━━━━━━━━━━━━━")
+  expect desk.app.schedule.plan == seascape()
+}
+
+test "a second o changes nothing, and isn't a step of undo" {
+  var desk = Desk.new(single_dip())
+  expect shows(desk.press("oo"), "The plan is already in that order.")
+  expect shows(desk.press("u"), "2 warnings") and desk.app.schedule.plan == single_dip()
+}
+
+test "o leaves the rows in their order, and areas of one tone are varnished together" {
+  rows = [("Boat", 4), ("Sky", 1), ("Hull", 4), ("Cloud", 1), ("Sea", 2)]
+  var desk = Desk.new(plan_of("30s 1m 2m 4m", 1, rows.map(((name, tone)) => (name, tone, 1, 1))))
+  table = read_table(desk.press("os"))
+  expect table.columns.map(column => column.length) == [30, 30, 180]
+  expect table.rows.map(row => row.name) == ["Boat", "Sky", "Hull", "Cloud", "Sea"]
+
+  steps = desk.saved.replace("[ ]", "")
+  expect shows(steps, "Dip 1 of 3 Draw Boat Draw Sky Draw Hull Draw Cloud Draw Sea Dip for 30 s")
+  expect shows(steps, "Dip 2 of 3 Varnish Sky Varnish Cloud Let the varnish dry Dip for 30 s")
+  expect shows(steps, "Dip 3 of 3 Varnish Sea Let the varnish dry Dip for 3 min")
+}
+
+test "o keeps the cursor on its area, and on its dip unless there are now too few" {
+  before = plan_of("30s 1m 2m 4m", 6, [("Sky", 1, 6, 6), ("Boat", 4, 2, 5)])
+  (dip, dip_after) = each((5, 1), (1, 1), (0, 0))
+  var desk = Desk.new(before)
+  screen = desk.press(down + right.repeat(dip) + "o")
+  expect shows(screen, "Gets 0:30 3:30 Sky 1 0:30 0:30 D━━━━V · > Boat 4 4:00 4:00 D━━━━━━━━━━━")
+  expect desk.app.area == 1 and desk.app.dip == dip_after
+  _ = desk.press("u")
+  expect desk.app.schedule.plan == before
+}
+
+test "o gives areas that all have one tone a single dip" {
+  var desk = Desk.new(plan_of("30s 1m 2m 4m", 3, [("Sea", 3, 1, 3), ("Hill", 3, 1, 3)]))
+  expect shows(desk.press("o"), "Laid out 1 dip. Press u to undo.")
+  expect desk.app.schedule.lengths == [120]
+}
+
+test "o goes by the order of the tones, past the ninth too" {
+  strip = "10s 20s 30s 40s 50s 60s 70s 80s 90s 100s 110s 120s"
+  var desk = Desk.new(plan_of(strip, 1, [("Boat", 12, 1, 1), ("Sky", 2, 1, 1), ("Sea", 10, 1, 1)]))
+  expect shows(desk.press("o"), "Gets 0:20 1:20 0:20 > Boat 12 2:00 2:00")
+}
+
+test "areas can still be moved after o" {
+  var desk = Desk.new(single_dip())
+  expect shows(desk.press("o{right}d"), "Sky: draw it before dip 2, and varnish it after dip 2.")
+}
+
+test "o needs an area" {
+  var desk = Desk.new(each(Plan.new(), plan_of("30s 1m 2m 4m", 2, [])))
+  _ = desk.press(escape)
+  expect shows(desk.press("o"), "Add an area first.")
+  expect shows(desk.press("u"), "nothing to undo")
+}
+
+test "o does nothing on the other pages, and is just a letter in a name" {
+  var desk = Desk.new(single_dip())
+  screen = desk.press(each("c", "b", "b "))
+  expect desk.press("o") == screen and desk.app.schedule.plan.areas == single_dip().areas
+
+  var naming = Desk.new(single_dip())
+  expect shows(naming.press("aMoon\r"), "> Moon") and naming.app.schedule.plan.dips.size == 1
+}
+
+test "o is refused for a fixed dip that it would replace, until that's proposed" {
+  var desk = Desk.new(single_dip())
+  _ = desk.press("n{right}f45s\r")
+  before = desk.app.schedule.plan
+  expect shows(desk.press("o"), "You fixed dip 2, which this would replace. Press p on it first.")
+  expect desk.app.schedule.plan == before
+  expect shows(desk.press("po"), "Laid out 3 dips.") and desk.app.schedule.plan == seascape()
+}
+
+test "o lays out the rest around a first dip that's fixed or done" {
+  (keys, mark) = each(("f40s\r", "*"), ("bf40s\rb", "✓"))
+  var desk = Desk.new(single_dip())
+  screen = desk.press(keys + "o")
+  expect shows(screen, "Laid out 3 dips.") and shows(screen, "Gets 0:40{mark} 1:20 2:00 >")
+  expect shows(screen, "! Sky gets 40 s, but its target is 30 s.")
+  expect shows(desk.press("o"), "The plan is already in that order.")
+}
+
+test "o is refused if it would change what's bitten, and isn't then a step of undo" {
+  var desk = Desk.new(seascape([30, 110]))
+  expect shows(desk.press("4o"), "Dip 2 is done, and Sky wasn't open in it.")
+  _ = desk.press("u")
+  expect desk.app.schedule.plan == seascape([30, 110])
+}
+
+test "the planner lists every key at 80 by 24" {
+  var desk = Desk.new(single_dip())
+  expect desk.press("").lines().last_items(3).map(line => Text(line.trim())) == [
+    "Area  a add  1-9 + - tone  r rename  x remove  o usual order  arrows cursor",
+    "Dip   n new  d draw before  v varnish after  f fix time*  p propose  X remove",
+    "Plan  t test strip  b bath  c checklist  s save checklist  u undo  q quit",
+  ]
 }
 
 test "a table that's too large for the screen follows the cursor" {

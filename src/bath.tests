@@ -246,6 +246,7 @@ test "whatever she presses, what's bitten stays bitten unless she says otherwise
     "n",
     "X",
     "p",
+    "o",
     "a",
     "f",
     "1",

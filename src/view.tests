@@ -1,7 +1,7 @@
 import ./desk { Desk, down, erase_line, escape, left, right, shows, up }
 import ./plan { Plan }
 import ./reading { Miss, Pair, Warnings, read_table, read_warnings }
-import ./samples { Sketch, harbor, plan_of, seascape, valley }
+import ./samples { Sketch, harbor, names_open_in, plan_of, seascape, valley }
 
 test "a new plan asks for the strip, and then takes areas and their tones" {
   var desk = Desk.new(Plan.new())
@@ -65,7 +65,7 @@ test "a length is fixed, and then proposed again" {
 test "a fixed length stays through every key that isn't about it" {
   var desk = Desk.new(valley())
   _ = desk.press(right.repeat(each(0, 1, 3, 7)))
-  keys = each("n", "nX", "np", "nu", "d", "v", "9", "x", "aGate\r", "f1s{escape}", "t 20m\r")
+  keys = each("n", "nX", "np", "nu", "o", "d", "v", "9", "x", "aGate\r", "f1s{escape}", "t 20m\r")
   _ = desk.press(keys)
   expect desk.app.schedule.plan.dips.filter(dip => dip != :proposed) == [:fixed(25), :fixed(135)]
 }
@@ -244,6 +244,79 @@ test "o is refused if it would change what's bitten, and isn't then a step of un
   expect desk.app.schedule.plan == seascape([30, 110])
 }
 
+// The usual order for these areas, set up by hand, with every length proposed.
+fn by_hand(plan: Plan) -> Plan {
+  var dip_count = 0, rows = plan.areas.map(area => (area.name[..], area.tone + 1, 1, 1))
+  for tone in 1..=plan.strip.patches.size {
+    if not rows.any(row => row.1 == tone) { continue }
+    dip_count += 1
+    for edit row in rows {
+      if row.1 == tone { row.3 = dip_count }
+    }
+  }
+
+  plan_of(plan.strip.as_typed(), dip_count, rows)
+}
+
+// What o should make of this plan, or none if that would lose a dip that's fixed or done.
+fn after_laying_out(plan: Plan) -> Plan? {
+  var usual = by_hand(plan)
+  for dip, length in plan.dips {
+    :fixed(seconds) = length else continue
+    if dip >= usual.dips.size or names_open_in(usual, dip) != names_open_in(plan, dip) {
+      return none
+    }
+
+    if plan.is_done(dip) { usual.finish_dip(seconds) } else { usual.set_dip(dip, length) }
+  }
+
+  usual
+}
+
+fn expect_o_and_undo(before: Plan) {
+  var desk = Desk.new(before)
+  screen = desk.press("o")
+  expected = after_laying_out(before)
+  expect desk.app.schedule.plan == (expected else before)
+  expect shows(screen, "already in that order") == (expected == before)
+  expect (shows(screen, "You fixed dip") or shows(screen, " is done, ")) == (expected is none)
+
+  is_changed = desk.app.schedule.plan != before
+  expect shows(screen, "Laid out") == is_changed
+  expect shows(desk.press("u"), "nothing to undo") != is_changed
+  expect desk.app.schedule.plan == before
+}
+
+test "o gives the order that she'd set up by hand, or says why not, and u undoes it" (
+  sketch: Sketch,
+) {
+  expect_o_and_undo(sketch.plan())
+  expect_o_and_undo(Sketch { ..sketch, dips: List.filled(sketch.dips.size, none) }.plan())
+}
+
+test "so does o when she changes a tone partway through the usual order" (
+  sketch: Sketch,
+  lengths: [u8?; 3],
+  area: u8,
+  tone: u8,
+) {
+  var plan = by_hand(sketch.plan())
+  for dip, length in lengths.first_items(plan.dips.size) {
+    seconds = length else continue
+    plan.set_dip(dip, :fixed(seconds))
+    if dip == plan.done_count and dip < sketch.done { plan.finish_dip(seconds) }
+  }
+
+  plan.set_tone(area % plan.areas.size, tone % plan.strip.patches.size)
+  expect_o_and_undo(plan)
+}
+
+test "with no length fixed, o gives every area its target" (sketch: Sketch) {
+  var desk = Desk.new(Sketch { ..sketch, dips: List.filled(sketch.dips.size, none) }.plan())
+  expect not shows(desk.press("o"), "warning")
+  for area in 0..sketch.areas.size { expect desk.app.schedule.miss(area) == 0 }
+}
+
 test "the planner lists every key at 80 by 24" {
   var desk = Desk.new(single_dip())
   expect desk.press("").lines().last_items(3).map(line => Text(line.trim())) == [
@@ -358,7 +431,23 @@ test "after any edit, every pair and large miss is named on the screen and in th
   edits: [u8; 3],
 ) {
   var desk = Desk.new(sketch.plan())
-  keys = ["1", "5", "9", "d", "v", "n", "X", "x", "u", "p", "f0\r", "rZ\r{escape}", down, right]
+  keys = [
+    "1",
+    "5",
+    "9",
+    "d",
+    "v",
+    "n",
+    "X",
+    "x",
+    "u",
+    "p",
+    "o",
+    "f0\r",
+    "rZ\r{escape}",
+    down,
+    right,
+  ]
   for choice in edits { _ = desk.press(keys[choice % keys.size]) }
   expect_every_warning(edit desk)
 }

@@ -106,6 +106,8 @@ fn App.change(edit self, action: fn(edit Plan) fails Refusal | BadStrip | BadTim
 }
 
 pub fn App.undo(edit self) {
+  claim if (old @past).last() is some(earlier) { @schedule.plan == earlier.value }
+
   earlier = @past.pop() else {
     @notice = "There's nothing to undo."
     return
@@ -170,6 +172,13 @@ pub fn App.propose_length(edit self) {
 }
 
 pub fn App.lay_out(edit self) {
+  // It's one step of undo if it changes the plan, and otherwise none.
+  claim if @schedule.plan == old @schedule.plan {
+    @past == old @past
+  } else {
+    @past == old @past + [Frozen.of(old @schedule.plan)]
+  }
+
   step_count = @past.size
   if not @change((edit plan) => plan.lay_out()) { return }
   @notice = if @past.size == step_count {

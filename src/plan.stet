@@ -237,6 +237,9 @@ fn Plan.move_area(edit self, area: Size, first_dip: Size, last_dip: Size) {
 
 // Fails if the move would change whether the area lay open in a done dip.
 fn Plan.check_move(self, current: Area, first_dip: Size, last_dip: Size) {
+  claim succeeds
+    == every dip in 0..@done_count { current.is_open_in(dip) == (first_dip <= dip <= last_dip) }
+
   for dip in 0..@done_count {
     will_be_open = first_dip <= dip <= last_dip
     if current.is_open_in(dip) and not will_be_open { fail Refusal.was_open(current.name, dip) }
@@ -314,13 +317,33 @@ pub fn Plan.remove_dip(edit self, dip: Size) {
   }
 }
 
-// Lays out the usual order, which has a dip for each tone in use, lightest first. Every area is
-// drawn at the start, and varnished after the dip of its tone.
+// The usual order has a dip for each tone in use, lightest first. Every area is drawn at the start,
+// and varnished after the dip of its tone.
+spec fn is_usual_order(areas: [Area], dip_count: Int) -> Bool {
+  every area in areas { area.first_dip == 0 and area.last_dip < dip_count }
+    and every dip in 0..dip_count {
+      any area in areas { area.last_dip == dip }
+    }
+    and every one in areas {
+      every other in areas { (one.tone < other.tone) == (one.last_dip < other.last_dip) }
+    }
+}
+
 pub fn Plan.lay_out(edit self) {
   require @timer is none
+  claim if succeeds { is_usual_order(@areas, @dips.size) } else { self == old self }
+  claim if not (old @areas).is_empty() and every dip in old @dips { dip is :proposed } { succeeds }
+  claim @strip == old @strip and @areas.size == (old @areas).size
+  claim every index, area in old @areas {
+    @areas[index].name == area.name and @areas[index].tone == area.tone
+  }
+
+  // Her lengths stay, and all of the others are proposed.
   claim every dip, length in old @dips {
     if length is :fixed(_) { dip < @dips.size and @dips[dip] == length }
   }
+
+  claim every dip, length in @dips { length is :proposed or (old @dips).get(dip) == length }
 
   if @areas.is_empty() { fail Refusal.no_areas }
   tones = tones_in_use(@areas)
@@ -329,7 +352,22 @@ pub fn Plan.lay_out(edit self) {
     Area { ..area, first_dip: 0, last_dip }
   })
 
-  for index, area in areas { @check_move(@areas[index], area.first_dip, area.last_dip) }
+  prove every dip in 0..tones.size {
+    any index in 0..areas.size {
+      @areas[index].tone == tones[dip] and areas[index].last_dip == dip
+    }
+  }
+
+  prove is_usual_order(areas, tones.size)
+  for index, area in areas {
+    invariant every earlier in 0..index {
+      every dip in 0..@done_count {
+        @areas[earlier].is_open_in(dip) == areas[earlier].is_open_in(dip)
+      }
+    }
+
+    @check_move(@areas[index], area.first_dip, area.last_dip)
+  }
 
   // A length that's fixed or done was meant for the areas in its dip, so that dip has to stay.
   for dip, length in @dips {
@@ -343,6 +381,15 @@ pub fn Plan.lay_out(edit self) {
 
 // Each tone that some area has, lightest first.
 fn tones_in_use(areas: [Area]) -> List<Size> {
+  claim every area in areas { result.has(area.tone) }
+  claim every tone in result {
+    any area in areas { area.tone == tone }
+  }
+
+  claim every later in 0..result.size {
+    every earlier in 0..later { result[earlier] < result[later] }
+  }
+
   var tones = areas.map(area => area.tone).sorted()
   tones.dedup()
   tones

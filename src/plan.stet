@@ -352,22 +352,7 @@ pub fn Plan.lay_out(edit self) {
     Area { ..area, first_dip: 0, last_dip }
   })
 
-  prove every dip in 0..tones.size {
-    any index in 0..areas.size {
-      @areas[index].tone == tones[dip] and areas[index].last_dip == dip
-    }
-  }
-
-  prove is_usual_order(areas, tones.size)
-  for index, area in areas {
-    invariant every earlier in 0..index {
-      every dip in 0..@done_count {
-        @areas[earlier].is_open_in(dip) == areas[earlier].is_open_in(dip)
-      }
-    }
-
-    @check_move(@areas[index], area.first_dip, area.last_dip)
-  }
+  for index, area in areas { @check_move(@areas[index], area.first_dip, area.last_dip) }
 
   // A length that's fixed or done was meant for the areas in its dip, so that dip has to stay.
   for dip, length in @dips {

@@ -72,6 +72,7 @@ pub fn dip_lengths(plan: Plan) -> List<Int> {
 
   // Where there's still a choice, the overbitten areas get as little as they can.
   for index, area in plan.areas {
+    // That takes no other area off its target.
     invariant if is_reachable(plan) { holds_targets(bounds.most, plan, plan.areas.size) }
 
     if is_given_up[index] { bounds.narrow(area.first_dip, area.last_dip + 1, 0, 0) }

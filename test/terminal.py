@@ -133,7 +133,22 @@ def check_timer(folder):
     assert int(stop[0] - start[1]) <= plan["dips"][0]["fixed"] <= int(stop[1] - start[0])
 
 
+def check_usual_order(folder):
+    write_plan(folder)
+    with until_killed(folder) as (terminal, child):
+        wait_for(terminal, b"Planner")
+        press(terminal, b"o", b"Laid")
+        press(terminal, b"q", b"\x1b[?1049l")
+        assert child.wait(30) == 0
+
+    with open(f"{folder}/plan.json") as file:
+        plan = json.load(file)
+    assert plan["dips"] == ["proposed"] * 12 and len(plan["areas"]) == AREAS
+    assert all((area["first_dip"], area["last_dip"]) == (0, area["tone"]) for area in plan["areas"])
+
+
 check_timer("timed")
+check_usual_order("usual")
 check("quit", b"q", 0)
 check("interrupted", b"\x03", 130)
 check("terminated", signal.SIGTERM, -signal.SIGTERM)

@@ -1,7 +1,7 @@
 import ./desk { Desk, down, escape, left, right, shows, up }
 import ./digits
 import ./plan { Plan }
-import ./samples { names_open_in, plan_of, seascape }
+import ./samples { names_open_in, plan_of, seascape, shared_miss }
 
 test "b shows the first dip that isn't done, and b or Esc goes back" {
   var desk = Desk.new(seascape())
@@ -182,6 +182,45 @@ test "a clock that has jumped past the longest time leaves her to type it" {
   desk.now -= 1s
   _ = desk.press("\r")
   expect desk.app.schedule.plan == seascape([0xffff_ffff])
+}
+
+test "a dip that's done as proposed leaves the rest alone, unless it's corrected to an overrun" {
+  var desk = Desk.new(shared_miss())
+  expect shows(desk.press(""), "Gets 0:34 0:00 1:09 >")
+  screen = desk.press("bf34s\rb")
+  expect shows(screen, "0:34✓ 0:00 1:09 >") and not shows(screen, "warning")
+  expect shows(desk.press("f36s\r"), "0:36✓ 0:00 1:09 >")
+  expect shows(desk.press("f40s\r"), "0:40✓ 0:20 1:00 >")
+  expect shows(desk.press(each("f34s\r", "uu")), "0:34✓ 0:00 1:09 >")
+}
+
+// Both are open throughout. Dip 1 is proposed as 1:24, and the rest as 0:00.
+fn sky_and_boat(dip_count: Size) -> Plan {
+  plan_of("30s 1m 2m 4m", dip_count, [("Sky", 1, 1, dip_count), ("Boat", 4, 1, dip_count)])
+}
+
+test "a dip overruns if it takes more than 5 s too long, whether that's timed or typed" {
+  (took, next) = each((60, 24), (84, 0), (89, 0), (90, 150))
+  var desk = Desk.new(sky_and_boat(2))
+  (start, stop) = each(("b ", "\r"), ("b", "f{took}s\r"), ("b ", "f{took}s\r"))
+  _ = desk.press(start)
+  _ = desk.wait(1s * took)
+  _ = desk.press(stop)
+  expect desk.app.schedule.lengths == [took, next]
+}
+
+test "a dip that she fixed makes an area overbitten, before and after it's done" {
+  var desk = Desk.new(sky_and_boat(2))
+  expect shows(desk.press("f1:24\r"), "1:24* 2:36 >")
+  expect shows(desk.press("bf1:24\rb"), "1:24✓ 2:36 >")
+}
+
+test "a dip that's done as proposed counts once a later one has overrun" {
+  var desk = Desk.new(sky_and_boat(3))
+  _ = desk.press(each("", "{right}f0\r") + "bf1:24\r")
+  (took, last) = each((5, 0), (6, 150))
+  _ = desk.press("f{took}s\r")
+  expect desk.app.schedule.lengths == [84, took, last]
 }
 
 // Dip 1 has 60 areas to draw, and dip 2 has as many to varnish. Each of them gets a warning.

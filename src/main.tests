@@ -7,7 +7,7 @@ import server/scenarios {
 import ./checklist
 import ./desk { down, escape, right, shows, up }
 import ./reading { follow, read_table }
-import ./samples { harbor, plan_of, seascape, valley }
+import ./samples { harbor, plan_of, seascape, shared_miss, valley }
 import ./schedule { Schedule }
 
 fn screen(app: HostProcess) -> Text {
@@ -504,6 +504,23 @@ test "done dips are still done when the plate is opened again" with scenarios {
     second = open_planner("0:30✓ 1:50✓ 1:40")
     press(second, "f40s\r", "0:40✓ 1:50✓ 1:30")
     press(second, "{right}p", "0:40✓ 1:20  2:00")
+  })
+}
+
+test "a done dip is judged against the same length when the plate is opened again" with scenarios {
+  scenarios.run(main, autostart: false, () => {
+    write_file("plate/plan.json", shared_miss().to_json())
+    first = open_planner("0:34  0:00  1:09")
+    press(first, "bf34s\r", "Dip 2 of 3")
+    quit(first)
+
+    second = open_planner("0:34✓ 0:00  1:09")
+    expect not screen(second).contains("warning")
+    press(second, "f36s\r", "0:36✓ 0:00  1:09")
+    press(second, "f40s\r", "0:40✓ 0:20  1:00")
+    quit(second)
+
+    press(open_planner("0:40✓ 0:20  1:00"), "f34s\r", "0:34✓ 0:00  1:09")
   })
 }
 

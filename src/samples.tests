@@ -36,6 +36,11 @@ pub fn seascape(done: [Int] = []) -> Plan {
   built
 }
 
+// These areas share a miss, in dips that are proposed as 0:34, 0:00 and 1:09.
+pub fn shared_miss() -> Plan {
+  plan_of("30s 1m 2m 4m", 3, [("Sky", 1, 1, 2), ("Sea", 2, 3, 3), ("Boat", 3, 1, 3)])
+}
+
 // A plate that scrolls both ways at 80 by 24. No two dips have the same length, and no two areas
 // get the same time, so a number in the wrong place shows.
 pub fn valley() -> Plan {

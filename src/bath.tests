@@ -1,7 +1,7 @@
 import ./desk { Desk, down, escape, left, right, shows, up }
 import ./digits
 import ./plan { Plan }
-import ./samples { names_open_in, plan_of, seascape, shared_miss }
+import ./samples { Sketch, names_open_in, plan_of, seascape, shared_miss }
 
 test "b shows the first dip that isn't done, and b or Esc goes back" {
   var desk = Desk.new(seascape())
@@ -221,6 +221,22 @@ test "a dip that's done as proposed counts once a later one has overrun" {
   (took, last) = each((5, 0), (6, 150))
   _ = desk.press("f{took}s\r")
   expect desk.app.schedule.lengths == [84, took, last]
+}
+
+test "a dip that takes the length shown changes no other, however the earlier ones went" (
+  sketch: Sketch,
+  slips: [i8; 3],
+) {
+  var desk = Desk.new(sketch.plan())
+  _ = desk.press("b")
+  while desk.app.schedule.plan.next_dip() is some(dip) {
+    shown = desk.app.schedule.lengths
+    slip = if dip < slips.size { slips[dip] % 10 } else { 0 }
+    took = max(shown[dip] + slip, 0)
+    _ = desk.press("f{took}s\r")
+    expect desk.app.schedule.plan.is_done(dip)
+    if took == shown[dip] { expect desk.app.schedule.lengths == shown }
+  }
 }
 
 // Dip 1 has 60 areas to draw, and dip 2 has as many to varnish. Each of them gets a warning.

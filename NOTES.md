@@ -8,7 +8,7 @@ Should `o` throw away the lengths that you fixed? The ticket says that the progr
 2. A proposed dip length is never negative.
 3. When a darker area gets less time than a lighter one, both are named.
 4. If I follow the checklist, each area is bitten for the time that the screen showed. That counts the ticked steps, which I've already done.
-5. If some lengths that keep my fixed ones would give every area that isn't overbitten its target, the proposed ones do. An area is overbitten when its fixed dips alone add up to more than its target. A done dip counts as fixed at its real time.
+5. If some lengths that keep my fixed ones would give every area that isn't overbitten its target, the proposed ones do. A done dip is fixed at its real time. An area is overbitten when its fixed dips alone add up to more than its target, leaving out any proposed dip that was done without overrunning. That one counts too if a later dip of the area has overrun, or the area has no proposed dip left. A dip overran if it took more than 5 s longer than the length shown for it.
 6. A length that I fixed myself is never changed for me, until that dip is done and takes its real time.
 7. My plan isn't lost: it's saved as I work, and a plan.json that can't be read, or that something else has changed, is never overwritten.
 8. Every area that misses its target by more than a quarter is named in some warning.
@@ -16,6 +16,7 @@ Should `o` throw away the lengths that you fixed? The ticket says that the progr
 10. No dip is done while an earlier one isn't.
 11. `o` never changes an area's name or tone, or the test strip.
 12. One `u` brings back exactly the plan that I had before `o` changed it.
+13. A dip that takes exactly the length shown changes no other dip's length.
 
 ## Other rules
 - Times are whole seconds, up to 2^32 - 1, and are typed as `1:30`, `90s` or `4m`. A bare number other than 0 is refused, since its unit would be a guess.
@@ -29,6 +30,7 @@ Should `o` throw away the lengths that you fixed? The ticket says that the progr
 - `o` gives each tone in use one dip, and counts the done dips among them. A fixed or done dip that it keeps may not suit its tone, so an area can then miss its target, and is warned of as usual.
 - After `o`, the rows and the cursor stay where they were, or the cursor goes to the last dip if there are too few. If `o` would change nothing but a fixed length, or nothing at all, it says that the plan is already in that order, and isn't a step of undo. It needs an area, and works only in the planner.
 - When targets conflict, the areas involved that aren't overbitten share the miss as a ratio: targets of 1 and 4 minutes in one dip get about 2. A miss of more than a hundredfold isn't shared evenly.
+- Whether an area is overbitten goes by the plan as it stands. So if an area with no proposed dip left is given one, its dips that went as proposed stop counting again.
 - An overbitten area still shows its true target and time, and counts in the warnings.
 - Where lengths are still free, overbitten areas get as little more as they can, and only then do later dips. If one of two overbitten areas has to get more, the upper row is spared. A dip of no time stays on the checklist for its drawing and varnishing, and says to keep the plate out of the bath.
 - An area whose time is out by more than a quarter of its target, either way, gets a warning of its own, unless one about the order already names it. These follow the warnings about the order, in the order of the table's rows.
@@ -37,7 +39,7 @@ Should `o` throw away the lengths that you fixed? The ticket says that the progr
 - A checklist can be saved in spite of warnings, and then begins with them. It's written only by `s`, which replaces the old one. If the saved one no longer matches the plan, the screen says so, and so does a message at exit. The file is read again every second, in case something else has changed it. A save that fails may still have replaced it, so it then counts as out of date unless both versions match the plan.
 - A checklist.txt that can't be read counts as out of date for as long as that lasts, and the plan opens and is saved as usual. If `s` can't write it, the screen says why.
 - A done dip of no time is done like any other: its areas can't be moved out of it, and its line on the checklist is ticked.
-- A dip that's taken back is proposed, even if it was fixed before it was done.
+- A dip that's taken back is proposed, even if it was fixed before it was done. If it's done again, it's judged against the length shown then.
 - `b` works in the planner, and not on the checklist page. The bath page lists the warnings after the steps, and counts them above the list. `s` works there too, unless the timer is running.
 - The bell rings once for each start of the timer, even if the program is opened again or a stop is undone. If zero passes while the program is closed or suspended, or the timer is stopped, it rings when the timer is next shown.
 - Enter is refused if the clock makes the dip longer than a time can be. `f` and `u` still work.

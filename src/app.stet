@@ -228,7 +228,8 @@ fn App.set_timer(edit self, timer: Timer?) {
 }
 
 fn App.finish_dip(edit self, length: Seconds) {
-  _ = @change((edit plan) => plan.finish_dip(length))
+  shown = @next_length()
+  _ = @change((edit plan) => plan.finish_dip(length, shown))
 }
 
 pub fn App.ask(edit self, question: Question) {
@@ -254,12 +255,13 @@ pub fn App.submit_answer(edit self) {
   question = @question else return
   answer = @answer
   (area, dip) = (@area, @dip)
+  schedule = copy @schedule
   is_accepted = @change((edit plan) => match question {
     :strip_times => plan.set_strip(Strip.parse(answer))
     :new_area => plan.add_area(answer)
     :area_name => plan.rename_area(area, answer)
     :dip_length | :done_time => plan.set_dip(dip, :fixed(times.parse(answer)))
-    :time_taken => plan.finish_dip(times.parse(answer))
+    :time_taken => plan.finish_dip(times.parse(answer), shown: schedule.lengths[plan.done_count])
   })
 
   if not is_accepted { return }

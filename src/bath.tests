@@ -121,7 +121,10 @@ test "the real time replaces a fixed one, and only then is the checklist out of 
   expect not shows(desk.wait(32s), "out of date")
   screen = desk.press("\r")
   expect shows(screen, "Dip 2 of 3 Length 1:28") and shows(screen, "checklist is out of date")
-  expect desk.app.schedule.plan == seascape([32])
+  var expected = seascape()
+  expected.set_dip(0, :fixed(35))
+  expected.finish_dip(32, shown: 35)
+  expect desk.app.schedule.plan == expected
 
   // Canceling leaves the length that she fixed.
   expect shows(desk.press("uub"), "0:35* 1:25")
@@ -221,6 +224,35 @@ test "a dip that's done as proposed counts once a later one has overrun" {
   (took, last) = each((5, 0), (6, 150))
   _ = desk.press("f{took}s\r")
   expect desk.app.schedule.lengths == [84, took, last]
+}
+
+test "an overrun counts only against the areas that lay open in it" {
+  areas = [("Sky", 1, 2, 3), ("Boat", 4, 2, 3), ("Gull", 1, 1, 1)]
+  var desk = Desk.new(plan_of("30s 1m 2m 4m", 3, areas))
+  expect shows(desk.press("bf1m\rf1:24\rb"), "1:00✓ 1:24✓ 0:00 >")
+}
+
+test "a dip that's added after the last one went as proposed gets no time" {
+  var desk = Desk.new(sky_and_boat(1))
+  expect shows(desk.press("bf1:24\rbn"), "1:24✓ 0:00 >")
+}
+
+test "a dip that's taken back and done again is judged against its new length" {
+  var desk = Desk.new(sky_and_boat(2))
+  expect shows(desk.press("f10s\rbf1:24\rb"), "1:24✓ 2:36 >")
+  expect shows(desk.press("pbf1:24\rb"), "1:24✓ 0:00 >")
+}
+
+test "a done dip that an older program saved always counts, and a later one needn't" {
+  saved = `{"strip":{"patches":[30,60,120,240]},"areas":[`
+    + `{"name":"Sky","tone":0,"first_dip":0,"last_dip":2},`
+    + `{"name":"Boat","tone":3,"first_dip":0,"last_dip":2}],`
+    + `"dips":[{"fixed":84},"proposed","proposed"],"done_count":1}`
+  var desk = Desk.new(Plan.from_json(saved))
+  expect shows(desk.press(""), "1:24✓ 2:36 0:00 >")
+  expect shows(desk.press("f20s\rbf1:04\rb"), "0:20✓ 1:04✓ 0:00 >")
+  expect shows(desk.press("f31s\r"), "0:31✓ 1:04✓ 2:25 >")
+  expect shows(desk.press("{right}p{left}pbf1:24\rb"), "1:24✓ 0:00 0:00 >")
 }
 
 test "a dip that takes the length shown changes no other, however the earlier ones went" (

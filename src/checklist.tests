@@ -1,5 +1,5 @@
 import ./reading { follow }
-import ./samples { Sketch, harbor, plan_of, seascape }
+import ./samples { Sketch, finish, harbor, plan_of, seascape }
 
 test "the checklist has each step in order, and the totals" {
   expect text(Schedule.new(harbor())) == """
@@ -71,7 +71,7 @@ test "a dip of no time has no box until it's done" {
   var plan = seascape([30, 90, 120])
   plan.add_dip_after(2)
   expect text(Schedule.new(plan)).contains("Dip 4 of 4\n      This dip has no time, so keep")
-  plan.finish_dip(0)
+  finish(edit plan, 0)
   expect text(Schedule.new(plan)).contains("Dip 4 of 4\n  [x] This dip has no time, so keep")
 }
 

@@ -1,6 +1,6 @@
 import ./desk { Desk, down, right, shows }
 import ./reading { read_table }
-import ./samples { Sketch, harbor, valley }
+import ./samples { Sketch, finish, harbor, valley }
 
 // Every number and bar on the screen has to be that of the area and the dip that it's labeled with.
 fn expect_true_table(screen: Str, app: App) {
@@ -54,7 +54,7 @@ test "the table is true wherever the cursor is" {
 test "the longest times fit in the table" {
   var plan = valley()
   for dip in 0..8 { plan.set_dip(dip, :fixed(0xffff_ffff - dip)) }
-  if each(false, true) { plan.finish_dip(0xffff_ffff) }
+  if each(false, true) { finish(edit plan, 0xffff_ffff) }
   var desk = Desk.new(plan)
   screen = desk.press(right.repeat(each(0..8)))
   expect_true_table(screen, desk.app)

@@ -20,18 +20,27 @@ pub fn Area.is_open_in(self, dip: Int) -> Bool { @first_dip <= dip <= @last_dip 
 // The program proposes a dip's length, unless she has fixed it.
 pub type Dip = proposed | fixed(Seconds)
 
+// The length that was shown for a dip until it was done.
+pub data Intended { length: Seconds, was_proposed: Bool }
+
+// A dip may take this many seconds more than was intended without having overrun.
+const leeway = 5
+
 pub type Plan {
   pub readonly strip: Strip = Strip {},
   pub readonly areas: List<Area> = [],
   pub readonly dips: List<Dip> = [:proposed],
   // This many dips are done, from the first on. So none is done while an earlier one isn't.
   pub readonly done_count: Size = 0,
+  // One for each done dip, up to the last. The first few have none if an older program saved them.
+  pub readonly intended: List<Intended> = [],
   // This times the first dip that isn't done.
   pub readonly timer: Timer? = none,
 }
   claim @dips.size >= 1
   // A done dip is fixed at the time that it really took.
   claim @done_count <= @dips.size and every dip in 0..@done_count { @dips[dip] is :fixed(_) }
+  claim @intended.size <= @done_count
   claim @timer is none or @done_count < @dips.size
   // Every area has a tone from the strip, and lies open for at least one dip.
   claim every area in @areas {
@@ -42,7 +51,9 @@ pub type Plan {
     @dips == old @dips
   }
   // What's bitten stays bitten. The edits that are left out say what they do in their own claims.
-  claim every method except [set_dip, finish_dip] { @done_count == old @done_count }
+  claim every method except [set_dip, finish_dip] {
+    @done_count == old @done_count and @intended == old @intended
+  }
   claim every method except [set_dip] {
     every dip in 0..old @done_count { dip < @dips.size and @dips[dip] == (old @dips)[dip] }
   }
@@ -162,6 +173,22 @@ pub fn Plan.target(self, area: Size) -> strip.PatchTime { @strip.patches[@areas[
 
 pub fn Plan.is_done(self, dip: Size) -> Bool { dip < @done_count }
 
+pub fn Plan.intended_for(self, dip: Int) -> Intended? {
+  first = @done_count - @intended.size
+  if first <= dip < @done_count { @intended[dip - first] } else { none }
+}
+
+pub fn Plan.overran(self, dip: Int) -> Bool {
+  @intended_for(dip) is some(intended)
+    and @dips[dip] is :fixed(took)
+    and took > intended.length + leeway
+}
+
+// Whether it was a proposed dip, and is done without having overrun.
+pub fn Plan.went_as_proposed(self, dip: Int) -> Bool {
+  @intended_for(dip) is some(intended) and intended.was_proposed and not @overran(dip)
+}
+
 // The first dip that isn't done.
 pub fn Plan.next_dip(self) -> Size? {
   if @done_count < @dips.size { @done_count } else { none }
@@ -255,20 +282,30 @@ pub fn Plan.set_dip(edit self, dip: Size, length: Dip) {
   claim @done_count
     == if length is :proposed and dip + 1 == old @done_count { dip } else { old @done_count }
 
+  // A corrected time is judged against the same length.
+  claim every done in 0..@done_count { @intended_for(done) == (old self).intended_for(done) }
+
   if length is :proposed {
     if @is_done(dip + 1) { fail Refusal.not_last_done(@done_count - 1) }
-    if @is_done(dip) { @done_count = dip }
+    if @is_done(dip) {
+      @done_count = dip
+      _ = @intended.pop()
+    }
   }
 
   @dips[dip] = length
 }
 
-// Makes the next dip done, at the time that it really took.
-pub fn Plan.finish_dip(edit self, length: Seconds) {
+// Makes the next dip done, at the time that it really took in place of the one that was shown.
+pub fn Plan.finish_dip(edit self, length: Seconds, shown: Seconds) {
   require @done_count < @dips.size
   claim @dips == (old @dips).with_item_at(old @done_count, :fixed(length))
   claim @done_count == old @done_count + 1
+  claim @intended
+    == old @intended
+      + [Intended { length: shown, was_proposed: (old @dips)[old @done_count] is :proposed }]
 
+  @intended.push(Intended { length: shown, was_proposed: @dips[@done_count] is :proposed })
   @dips[@done_count] = :fixed(length)
   @done_count += 1
   @timer = none

@@ -1,4 +1,4 @@
-import ./samples { Sketch, harbor, names_open_in, plan_of, seascape }
+import ./samples { Sketch, finish, harbor, names_open_in, plan_of, seascape }
 
 fn Plan.spans(self) -> List<(Int, Int)> {
   @areas.map(area => (area.first_dip + 1, area.last_dip + 1))
@@ -74,7 +74,7 @@ test "a dip stays if nothing else bites an area" {
 test "a dip is done at its real time, even if she had fixed another" {
   var plan = seascape()
   plan.set_dip(0, :fixed(35))
-  plan.finish_dip(32)
+  finish(edit plan, 32)
   expect plan.dips == [:fixed(32), :proposed, :proposed] and plan.next_dip() == 1
 }
 
@@ -83,7 +83,9 @@ test "a done dip stays done when it's corrected, and only the last is taken back
   expect plan.set_dip(0, :proposed) fails :not_last_done(1)
   plan.set_dip(0, :fixed(40))
   plan.set_dip(2, :proposed)
-  expect plan == seascape([40, 110])
+  var corrected = seascape([40])
+  corrected.finish_dip(110, shown: 90)
+  expect plan == corrected
 
   plan.set_dip(1, :proposed)
   expect plan == seascape([40])
@@ -197,7 +199,7 @@ test "the usual order is refused if it would change what's bitten" {
 
   // Nothing lay open in dip 2, but it's done all the same.
   var idle = plan_of("1m", 2, [("Sky", 1, 1, 1)])
-  for length in [60, 0] { idle.finish_dip(length) }
+  for length in [60, 0] { finish(edit idle, length) }
   expect idle.lay_out() fails :dip_is_done(1)
 }
 
@@ -205,7 +207,7 @@ test "a plan reads back as it was saved" {
   var plan = harbor()
   plan.add_area(`Café "Nord"`)
   plan.set_dip(1, :fixed(45))
-  if each(false, true) { plan.finish_dip(32) }
+  if each(false, true) { finish(edit plan, 32) }
   plan.set_timer(each(none, Timer { started_at: Moment.from_seconds(1_800_000_000) + 123_456us }))
   expect Plan.from_json(plan.to_json()) == plan
 }
@@ -231,6 +233,7 @@ test "a file that was edited into nonsense is refused" {
     (`"last_dip":1`, `"last_dip":0`),
     ("Sea", " "),
     (`"dips"`, `"done_count":1,"dips"`),
+    (`"dips"`, `"intended":[{"length":5,"was_proposed":true}],"dips"`),
     (`"dips":["proposed"`, `"done_count":3,"dips":[{"fixed":5}`),
   )
   expect Plan.from_json(saved.replace(good, bad)) fails json.Error { .. }

@@ -13,10 +13,25 @@ part proofs/proposal
 // A slack is how far a time may be from its target, in thousandths of the shorter of the two.
 const widest_slack = 99_000
 
-// Whether the dips that she fixed add up to more than the area's target by themselves.
+// Whether the dips that count against the area add up to more than its target by themselves.
 pub spec fn is_overbitten(plan: Plan, area: Area) -> Bool {
-  dips = plan.dips[area.first_dip..area.last_dip + 1]
-  dips.sum(dip => if dip is :fixed(length) { length } else { 0 }) > plan.strip.patches[area.tone]
+  range_list(area.first_dip, area.last_dip + 1).sum(dip => time_against(plan, area, dip))
+    > plan.strip.patches[area.tone]
+}
+
+// A fixed or done dip counts, unless it went as proposed. Then it counts only if a later dip of the
+// area has overrun, or the area has no proposed dip left.
+spec fn time_against(plan: Plan, area: Area, dip: Int) -> Int {
+  if not 0 <= dip < plan.dips.size { return 0 }
+  :fixed(length) = plan.dips[dip] else return 0
+  counts = not plan.went_as_proposed(dip)
+    or (any later in dip + 1..=area.last_dip { plan.overran(later) })
+    or not has_proposed_dip(plan, area)
+  if counts { length } else { 0 }
+}
+
+spec fn has_proposed_dip(plan: Plan, area: Area) -> Bool {
+  any dip in area.first_dip..=area.last_dip { plan.dips.get(dip) is some(:proposed) }
 }
 
 // Whether these lengths keep the ones that she fixed, and give every area its target unless it's
@@ -104,12 +119,22 @@ pub fn dip_lengths(plan: Plan) -> List<Int> {
   lengths
 }
 
+// Sharing a miss takes some areas past their targets on purpose. That's no reason to give up on
+// them, so long as the dips go as proposed.
 fn is_past_saving(plan: Plan, area: Area) -> Bool {
   claim result == is_overbitten(plan, area)
 
-  var total = 0
-  for dip in plan.dips[area.first_dip..area.last_dip + 1] {
-    if dip is :fixed(length) { total += length }
+  var total = 0, counts_all = not plan.dips[area.first_dip..area.last_dip + 1].has(:proposed)
+  for dip in reverse area.first_dip..area.last_dip + 1 {
+    invariant total
+      == range_list(dip, area.last_dip + 1).sum(later => time_against(plan, area, later))
+    invariant counts_all
+      == (not has_proposed_dip(plan, area)
+        or any later in dip..=area.last_dip { plan.overran(later) })
+
+    :fixed(length) = plan.dips[dip] else continue
+    if counts_all or not plan.went_as_proposed(dip) { total += length }
+    if plan.overran(dip) { counts_all = true }
   }
 
   total > plan.strip.patches[area.tone]

@@ -1,5 +1,6 @@
 // Plans for the other tests to use.
 import ./plan { Plan }
+import ./proposal
 import ./strip { Strip }
 
 // Each area is its name, its tone, its first dip and its last dip. These count from 1, as on the
@@ -18,6 +19,12 @@ pub fn plan_of(patches: Str, dip_count: Size, areas: [(Str, Int, Int, Int)]) -> 
   built
 }
 
+// Makes the next dip done at this time, as the bath page would.
+pub fn finish(edit plan: Plan, length: Int) {
+  shown = proposal.dip_lengths(plan)[plan.done_count]
+  plan.finish_dip(length, shown)
+}
+
 // An order that can give every area its target, with dips of 0:30, 1:30 and 2:00.
 pub fn harbor() -> Plan {
   plan_of("30s 1m 2m 4m", 3, [
@@ -32,7 +39,7 @@ pub fn harbor() -> Plan {
 // first dips are done, at these times.
 pub fn seascape(done: [Int] = []) -> Plan {
   var built = plan_of("30s 1m 2m 4m", 3, [("Sky", 1, 1, 1), ("Sea", 3, 1, 2), ("Boat", 4, 1, 3)])
-  for length in done { built.finish_dip(length) }
+  for length in done { finish(edit built, length) }
   built
 }
 
@@ -88,7 +95,7 @@ pub fn Sketch.plan(self) -> Plan {
   for dip, length in @dips {
     seconds = length else continue
     built.set_dip(dip, :fixed(seconds))
-    if dip == built.done_count and dip < @done { built.finish_dip(seconds) }
+    if dip == built.done_count and dip < @done { built.finish_dip(seconds, shown: seconds) }
   }
 
   built

@@ -267,7 +267,9 @@ fn after_laying_out(plan: Plan) -> Plan? {
       return none
     }
 
-    if plan.is_done(dip) { usual.finish_dip(seconds) } else { usual.set_dip(dip, length) }
+    intended = plan.intended_for(dip)
+    if intended?.was_proposed != true { usual.set_dip(dip, length) }
+    if intended is some(shown) { usual.finish_dip(seconds, shown.length) }
   }
 
   usual
@@ -304,7 +306,7 @@ test "so does o when she changes a tone partway through the usual order" (
   for dip, length in lengths.first_items(plan.dips.size) {
     seconds = length else continue
     plan.set_dip(dip, :fixed(seconds))
-    if dip == plan.done_count and dip < sketch.done { plan.finish_dip(seconds) }
+    if dip == plan.done_count and dip < sketch.done { plan.finish_dip(seconds, shown: seconds) }
   }
 
   plan.set_tone(area % plan.areas.size, tone % plan.strip.patches.size)

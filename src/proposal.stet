@@ -7,6 +7,7 @@
 // one. An area that's overbitten is past saving, so it has no range, and no say until the rest are
 // settled.
 import ./plan { Area, Plan }
+import ./times { Seconds }
 
 part proofs/proposal
 

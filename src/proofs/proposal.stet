@@ -190,3 +190,19 @@ pub proof fn overbitten_is_past_saving(plan: Plan, lengths: [Int]) {
     }
   }
 }
+
+// A dip that takes the length shown doesn't change which areas are overbitten, among those that
+// still have a proposed dip.
+pub fn dip_as_shown_gives_up_nothing(plan: Plan, shown: Seconds) -> ProofOnly<Bool> {
+  require plan.done_count < plan.dips.size
+  require if plan.dips[plan.done_count] is :fixed(length) { shown == length }
+  claim result
+
+  var after = copy plan
+  after.finish_dip(shown, shown)
+  proof_only(
+    every area in plan.areas {
+      if has_proposed_dip(after, area) { is_overbitten(after, area) == is_overbitten(plan, area) }
+    }
+  )
+}

@@ -244,6 +244,34 @@ test "o is refused if it would change what's bitten, and isn't then a step of un
   expect desk.app.schedule.plan == seascape([30, 110])
 }
 
+test "o is refused if keeping a done dip would spoil an area, and isn't then a step of undo" {
+  var desk = Desk.new(seascape([30]))
+  screen = desk.press(each("3", "4") + "o")
+  expect shows(screen, "That order would take Sea further from its target.")
+  expect shows(screen, "Sea 3 2:00 2:00")
+  expect shows(desk.press("u"), "> Sky 1") and desk.app.schedule.plan == seascape([30])
+}
+
+test "o is refused if keeping her fixed lengths would spoil an area" {
+  var desk = Desk.new(seascape())
+  _ = desk.press("f0:30\r{right}f2:30\r{down}4")
+  before = copy desk.app.schedule.plan
+  expect shows(desk.press("o"), "That order would take Boat further from its target.")
+  expect desk.app.schedule.plan == before and before.dips.size == 3
+}
+
+test "o names the uppermost area that it would spoil, even by a second" {
+  areas = [("Sky", 1, 1, 1), ("Hull", 4, 1, 3), ("Boat", 4, 1, 3)]
+  var desk = Desk.new(plan_of("30s 1m 2m 4m", 3, areas))
+  screen = desk.press("f0:30\r{right}f3:29\ro")
+  expect shows(screen, "That order would take Hull further from its target.")
+}
+
+test "o isn't refused for an area that misses by no more than before" {
+  var desk = Desk.new(single_dip())
+  expect shows(desk.press("bf40s\rbo"), "Gets 0:40✓ 1:20 2:00 > Sky 1 0:30 0:40")
+}
+
 // The usual order for these areas, set up by hand, with every length proposed.
 fn by_hand(plan: Plan) -> Plan {
   var dip_count = 0, rows = plan.areas.map(area => (area.name[..], area.tone + 1, 1, 1))

@@ -172,6 +172,11 @@ pub fn App.propose_length(edit self) {
 }
 
 pub fn App.lay_out(edit self) {
+  // It takes no area further from its target.
+  claim every area in 0..(old @schedule).times.size {
+    @schedule.miss(area).abs() <= (old @schedule).miss(area).abs()
+  }
+
   // It's one step of undo if it changes the plan, and otherwise none.
   claim if @schedule.plan == old @schedule.plan {
     @past == old @past

@@ -1,8 +1,5 @@
 # Notes
 
-## Open questions about the spec
-Should `o` throw away the lengths that you fixed? The ticket says that the program proposes the lengths, but it doesn't lift rule 6 or rule 9, so those win. For now, a fixed or done dip keeps its length if the usual order has the same areas open in the dip of that number. Otherwise `o` is refused, and names the dip. `p` frees a fixed one.
-
 ## Rules that must always hold
 1. An area's time is exactly the sum of the dips during which it lay open.
 2. A proposed dip length is never negative.
@@ -17,6 +14,7 @@ Should `o` throw away the lengths that you fixed? The ticket says that the progr
 11. `o` never changes an area's name or tone, or the test strip.
 12. One `u` brings back exactly the plan that I had before `o` changed it.
 13. A dip that takes exactly the length shown changes no other dip's length.
+14. `o` never takes an area further from its target.
 
 ## Other rules
 - Times are whole seconds, up to 2^32 - 1, and are typed as `1:30`, `90s` or `4m`. A bare number other than 0 is refused, since its unit would be a guess.
@@ -27,7 +25,7 @@ Should `o` throw away the lengths that you fixed? The ticket says that the progr
 - A darker area that gets the same time as a lighter one is named too, in different words.
 - A new area has the lightest tone, and is open from the first dip that isn't done to the last. A new dip has the same areas open as the one before it.
 - Moving an area's drawing past its varnishing, or the other way, pushes the other step along. A dip that's an area's only one can't be removed.
-- `o` gives each tone in use one dip, and counts the done dips among them. A fixed or done dip that it keeps may not suit its tone, so an area can then miss its target, and is warned of as usual.
+- `o` gives each tone in use one dip, and counts the done dips among them. A fixed or done dip that it keeps may not suit its tone, so an area can still miss its target, by no more than before, and is warned of as usual.
 - After `o`, the rows and the cursor stay where they were, or the cursor goes to the last dip if there are too few. If `o` would change nothing but a fixed length, or nothing at all, it says that the plan is already in that order, and isn't a step of undo. It needs an area, and works only in the planner.
 - When targets conflict, the areas involved that aren't overbitten share the miss as a ratio: targets of 1 and 4 minutes in one dip get about 2. A miss of more than a hundredfold isn't shared evenly.
 - Whether an area is overbitten goes by the plan as it stands. So if an area with no proposed dip left is given one, its dips that went as proposed stop counting again.

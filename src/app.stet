@@ -185,7 +185,8 @@ pub fn App.lay_out(edit self) {
   }
 
   step_count = @past.size
-  if not @change((edit plan) => plan.lay_out()) { return }
+  schedule = copy @schedule
+  if not @change((edit plan) => { plan = schedule.laid_out() }) { return }
   @notice = if @past.size == step_count {
     "The plan is already in that order."
   } else {

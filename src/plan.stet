@@ -93,6 +93,7 @@ pub type Refusal =
   | only_dip
   | only_dip_of(Text)
   | dip_is_fixed(Size)
+  | further_from_target(Text)
   | all_done
   | dip_is_done(Size)
   | not_last_done(Size)
@@ -111,6 +112,7 @@ pub fn Refusal.message(self) -> Text {
     :only_dip => "A plan needs at least one dip."
     :only_dip_of(name) => "This is the only dip that bites {name}. Move that area first."
     :dip_is_fixed(dip) => "You fixed dip {dip + 1}, which this would replace. Press p on it first."
+    :further_from_target(name) => "That order would take {name} further from its target."
     :all_done => "Every dip is done. Press n on the last one to add another first."
     :dip_is_done(dip) => "Dip {dip + 1} is done, so it can't be removed."
     :not_last_done(last) => "Only the last done dip can be taken back, and that's dip {last + 1}."

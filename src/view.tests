@@ -1,5 +1,6 @@
 import ./desk { Desk, down, erase_line, escape, left, right, shows, up }
 import ./plan { Plan }
+import ./proposal
 import ./reading { Miss, Pair, Warnings, read_table, read_warnings }
 import ./samples { Sketch, harbor, names_open_in, plan_of, seascape, valley }
 
@@ -286,7 +287,7 @@ fn by_hand(plan: Plan) -> Plan {
   plan_of(plan.strip.as_typed(), dip_count, rows)
 }
 
-// What o should make of this plan, or none if that would lose a dip that's fixed or done.
+// This plan in the usual order, or none if that would lose a dip that's fixed or done.
 fn after_laying_out(plan: Plan) -> Plan? {
   var usual = by_hand(plan)
   for dip, length in plan.dips {
@@ -303,11 +304,33 @@ fn after_laying_out(plan: Plan) -> Plan? {
   usual
 }
 
+// How many seconds each area is from its target.
+fn distances(plan: Plan) -> List<Int> {
+  lengths = proposal.dip_lengths(plan)
+  plan.areas.map(area => {
+    (lengths[area.first_dip..area.last_dip + 1].sum() - plan.strip.patches[area.tone]).abs()
+  })
+}
+
+fn first_spoiled(before: Plan, after: Plan) -> Text? {
+  (was, now) = (distances(before), distances(after))
+  for index, area in before.areas {
+    if now[index] > was[index] { return Text(area.name) }
+  }
+
+  none
+}
+
 fn expect_o_and_undo(before: Plan) {
   var desk = Desk.new(before)
   screen = desk.press("o")
   expected = after_laying_out(before)
-  expect desk.app.schedule.plan == (expected else before)
+  spoiled = first_spoiled(before, expected else before)
+  expect desk.app.schedule.plan == if spoiled is none { expected else before } else { before }
+  if spoiled is some(name) {
+    expect shows(screen, "That order would take {name} further from its target.")
+  }
+
   expect shows(screen, "already in that order") == (expected == before)
   expect (shows(screen, "You fixed dip") or shows(screen, " is done, ")) == (expected is none)
 

@@ -1,6 +1,8 @@
 // A plan with a length for each dip, and the time that this gives each area.
-import ./plan { Area, Plan, Refusal }
+import ./plan { Area, Plan, Refusal, is_usual_order }
 import ./proposal
+
+part proofs/schedule
 
 pub type Schedule {
   pub readonly plan: Plan,
@@ -63,9 +65,13 @@ pub fn Schedule.laid_out(self) -> Plan {
     every area in 0..@times.size { Schedule.new(result).miss(area).abs() <= @miss(area).abs() }
   }
 
+  spec is_free = every dip in @plan.dips { dip is :proposed }
+  claim if is_free and not @plan.areas.is_empty() { succeeds }
+
   var usual = copy @plan
   usual.lay_out()
   after = Schedule.new(usual)
+  proof if is_free { usual_order_is_exact(after) }
   for index, area in usual.areas {
     if after.miss(index).abs() > @miss(index).abs() { fail Refusal.further_from_target(area.name) }
   }

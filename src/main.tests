@@ -122,6 +122,90 @@ test "a plan that's put in the folder while it's open isn't saved over" with sce
   })
 }
 
+type Exit = quit_key | control_c | terminated | hung_up
+
+// Returns the exit code.
+fn leave(app: HostProcess, exit: Exit) -> Int {
+  match exit {
+    :quit_key => app.type_text("q")
+    :control_c => app.type_text("\x03")
+    :terminated => app.signal(:term)
+    :hung_up => app.signal(:hup)
+  }
+
+  app.wait_for_exit(6s) else panic("it's still running")
+}
+
+fn has_printed(app: HostProcess, plan: Plan) -> Bool {
+  app.terminal_output().replace("\r", "").contains(plan.to_json())
+}
+
+test "a plan.json that was removed is written again at every exit" with scenarios {
+  scenarios.run(main, autostart: false, () => {
+    app = open_seascape()
+    remove_file("plate/plan.json")
+    exit = each(Exit.all)
+    expect (leave(app, exit) == 0) == (exit is :quit_key)
+    expect read_file("plate/plan.json") == seascape().to_json()
+  })
+}
+
+test "her plan is printed at exit if plan.json holds something else" with scenarios {
+  scenarios.run(main, autostart: false, () => {
+    app = open_seascape()
+    other = each(valley().to_json(), "junk")
+    write_file("plate/plan.json", other)
+    expect leave(app, each(:quit_key, :control_c)) == 1 and has_printed(app, seascape())
+    expect app.terminal_output().contains("something else changed plan.json")
+    expect read_file("plate/plan.json") == other
+  })
+}
+
+test "her plan is printed at exit if plan.json can't be read or written again" with scenarios {
+  scenarios.run(main, autostart: false, () => {
+    app = open_seascape()
+    is_denied = each(true, false)
+    if is_denied {
+      main_host().edit_disk(disk => { disk.denied = ["plate/plan.json"] })
+    } else {
+      remove_file("plate/plan.json")
+      set_disk_fault(:full)
+    }
+
+    expect leave(app, :quit_key) == 1 and has_printed(app, seascape())
+    expect app.terminal_output().contains(if is_denied { "denied" } else { "the disk is full" })
+  })
+}
+
+test "nothing is written or said at exit if plan.json holds a copy of her plan" with scenarios {
+  scenarios.run(main, autostart: false, () => {
+    app = open_seascape()
+    write_file("plate/plan.json", seascape().to_json().replace("\n", each("\n", "")))
+    change_count = main_host().edit_disk(disk => disk.changes_tried)
+    expect leave(app, :quit_key) == 0 and not app.terminal_output().contains("acid-bath:")
+    expect main_host().edit_disk(disk => disk.changes_tried) == change_count
+  })
+}
+
+test "a new plate leaves no plan.json until she has typed something" with scenarios {
+  scenarios.run(main, autostart: false, () => {
+    app = open_planner("Your test strip")
+    has_typed = each(false, true)
+    if has_typed { press(app, "1m\ruu", "nothing to undo") }
+    expect leave(app, :control_c) == 130
+    expect read_file("plate/plan.json") == if has_typed { Plan.new().to_json() } else { none }
+  })
+}
+
+test "an empty plan that had been saved is written again too" with scenarios {
+  scenarios.run(main, autostart: false, () => {
+    write_file("plate/plan.json", Plan.new().to_json())
+    app = open_planner("Your test strip")
+    remove_file("plate/plan.json")
+    expect leave(app, :control_c) == 130 and read_file("plate/plan.json") == Plan.new().to_json()
+  })
+}
+
 // What she does at the keys, and what something else does to plan.json meanwhile.
 type Step = add_area | undo | pause | replace_file | cut_file_short | remove_file
 

@@ -122,7 +122,12 @@ test "a plan that's put in the folder while it's open isn't saved over" with sce
   })
 }
 
-type Exit = quit_key | control_c | terminated | hung_up
+table Exit   | code: Int | code_if_unsaved: Int {
+  quit_key   | 0         | 1
+  control_c  | 130       | 1
+  terminated | 143       | 143
+  hung_up    | 129       | 129
+}
 
 // Returns the exit code.
 fn leave(app: HostProcess, exit: Exit) -> Int {
@@ -133,7 +138,7 @@ fn leave(app: HostProcess, exit: Exit) -> Int {
     :hung_up => app.signal(:hup)
   }
 
-  app.wait_for_exit(6s) else panic("it's still running")
+  app.wait_for_exit(2s) else panic("it's still running")
 }
 
 fn has_printed(app: HostProcess, plan: Plan) -> Bool {
@@ -145,7 +150,7 @@ test "a plan.json that was removed is written again at every exit" with scenario
     app = open_seascape()
     remove_file("plate/plan.json")
     exit = each(Exit.all)
-    expect (leave(app, exit) == 0) == (exit is :quit_key)
+    expect leave(app, exit) == exit.code
     expect read_file("plate/plan.json") == seascape().to_json()
   })
 }
@@ -209,8 +214,10 @@ test "an empty plan that had been saved is written again too" with scenarios {
 // What she does at the keys, and what something else does to plan.json meanwhile.
 type Step = add_area | undo | pause | replace_file | cut_file_short | remove_file
 
-test "whatever happens to the file, neither its plan nor hers is lost" (steps: [Step; 6])
-    with scenarios {
+test "whatever happens to the file, neither its plan nor hers is lost" (
+  steps: [Step; 6],
+  exit: Exit,
+) with scenarios {
   scenarios.run(main, autostart: false, () => {
     app = open_harbor()
     var hers = harbor(), theirs: Text? = none
@@ -238,11 +245,16 @@ test "whatever happens to the file, neither its plan nor hers is lost" (steps: [
       }
     }
 
-    hers.add_area("Last")
-    app.type_text("aLast\rq")
-    expect app.wait_for_exit(2s) == if theirs is none { 0 } else { 1 }
+    if each(false, true) {
+      hers.add_area("Last")
+      app.type_text("aLast\r")
+    }
+
+    // A signal would overtake the keys that are still on their way.
+    if exit is :terminated | :hung_up { wait(50ms) }
+    expect leave(app, exit) == if theirs is none { exit.code } else { exit.code_if_unsaved }
     expect read_file("plate/plan.json") == (theirs else hers.to_json())
-    expect app.terminal_output().replace("\r", "").contains(hers.to_json()) == (theirs is not none)
+    expect has_printed(app, hers) == (theirs is not none)
   })
 }
 

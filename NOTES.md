@@ -7,7 +7,7 @@
 4. If I follow the checklist, each area is bitten for the time that the screen showed. That counts the ticked steps, which I've already done.
 5. If some lengths that keep my fixed ones would give every area that isn't overbitten its target, the proposed ones do. A done dip is fixed at its real time. An area is overbitten when its fixed dips alone add up to more than its target, leaving out any proposed dip that was done without overrunning. That one counts too if a later dip of the area has overrun, or the area has no proposed dip left. A dip overran if it took more than 5 s longer than the length shown for it.
 6. A length that I fixed myself is never changed for me, until that dip is done and takes its real time.
-7. My plan isn't lost: it's saved as I work, and a plan.json that can't be read, or that something else has changed, is never overwritten.
+7. My plan isn't lost: it's saved as I work, and a plan.json that can't be read, or that something else has changed, is never overwritten. When I quit, my plan is either in plan.json or printed.
 8. Every area that misses its target by more than a quarter is named in some warning.
 9. What's bitten stays bitten. A done dip keeps its length, and the areas that lay open in it, unless I correct its time, take it back or undo.
 10. No dip is done while an earlier one isn't.
@@ -43,5 +43,6 @@
 - Enter is refused if the clock makes the dip longer than a time can be. `f` and `u` still work.
 - Undo reaches back to the start of this run. Starting and canceling the timer aren't steps of it, and a time that's typed while the timer runs counts as a stop. Undoing a stop in the planner opens the bath page, and undoing the only area on the bath page goes back to the planner.
 - The plan is saved 200 ms after a change at the latest, at once when the timer starts or stops, before Ctrl-Z suspends the program, and at exit. A save that fails is tried again, even if the change is undone meanwhile. If it can't be saved at exit, it's printed, and the exit code is 1.
-- If something else changes plan.json while the program is open, saving fails until that file is moved away. The program doesn't load the new file. A missing one is written again at the next change.
+- If something else changes plan.json while the program is open, saving fails until that file is moved away. The program doesn't load the new file. A missing one is written again at the next change, or at exit.
+- Every exit checks plan.json, even with no edit to save, and prints the plan if the file holds something else or can't be read. A file that holds the same plan isn't touched, however it's spaced. A new plate whose plan was never changed gets no plan.json, though its empty plan too is printed if another file has appeared there.
 - Only one run at a time can open a folder.

@@ -26,7 +26,8 @@ pub fn lock(folder: Path) -> io.Lock {
   }
 }
 
-pub fn load_plan(folder: Path) -> Plan {
+// Returns none for a new plate.
+pub fn load_plan(folder: Path) -> Plan? {
   // Only a missing file stands for a new plan. Any other would be saved over.
   claim if succeeds {
     (io.read returned _ and Plan.from_json returned _)
@@ -34,7 +35,7 @@ pub fn load_plan(folder: Path) -> Plan {
   }
 
   contents = io.read("{folder}/plan.json") catch e {
-    if e.reason is :missing { return Plan.new() }
+    if e.reason is :missing { return none }
     fail CannotOpen { message: "can't read the plan: {e}" }
   }
 
@@ -46,6 +47,12 @@ pub fn load_plan(folder: Path) -> Plan {
 
     fail CannotOpen { message: "plan.json doesn't hold a valid plan: {reason}" }
   }
+}
+
+// What plan.json holds by now, or none if it's missing.
+pub fn reread_plan(folder: Path) -> Plan? {
+  contents = try read_if_present("{folder}/plan.json")
+  Plan.from_json(contents) catch _ { fail ChangedElsewhere {} }
 }
 
 // Replaces the file only if it's missing or holds one of our own plans. The lock doesn't keep out
@@ -61,9 +68,9 @@ pub fn save_plan(folder: Path, plan: Plan, ours: [Frozen<Plan>]) {
   })
 }
 
-pub fn load_checklist(folder: Path) -> List<u8>? {
-  file: Path = "{folder}/checklist.txt"
+pub fn load_checklist(folder: Path) -> List<u8>? { read_if_present("{folder}/checklist.txt") }
 
+fn read_if_present(file: Path) -> List<u8>? {
   // Reading a named pipe would wait for a writer.
   if io.stat(file) is some(found) and found.kind is not :file { fail io.error(file, :not_file) }
   io.read(file) catch io.Error { reason: :missing, .. } { none }

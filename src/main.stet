@@ -26,9 +26,14 @@ claim before io.save(_, _, _) { folder.lock returned _ and folder.load_plan retu
 claim before io.update(_, _, _, _) { folder.lock returned _ and folder.load_plan returned _ }
 claim never uses files except [files.read, folder.lock, io.save, io.update]
 
-// `on_disk` has the plans that this run may have left in the file. There's more than one only after
-// a save has failed, since that may have replaced the file all the same.
-type State { app: App, on_disk: List<Frozen<Plan>> }
+type State {
+  app: App,
+  // The plans that this run may have left in the file. There's more than one only after a save has
+  // failed, since that may have replaced the file all the same.
+  on_disk: List<Frozen<Plan>>,
+  // A new plate needs no file until she has changed its plan.
+  needs_file: Bool,
+}
 
 fn State.has_changes(self) -> Bool { @on_disk.any(saved => saved.value != @app.schedule.plan) }
 
@@ -39,11 +44,23 @@ fn State.save(edit self, path: Path) {
   @on_disk = [current]
 }
 
+// Something else may have removed or replaced the file since the last save. If it still holds her
+// plan nothing is written, so that a full or read-only disk is no trouble.
+fn State.ensure_saved(edit self, path: Path) {
+  if not @has_changes() {
+    found = folder.reread_plan(path)
+    if found == @app.schedule.plan or (found is none and not @needs_file) { return }
+  }
+
+  @save(path)
+}
+
 // A save that fails is shown, and tried again until it works.
 fn State.autosave(edit self, path: Path) {
   // The start or the end of a dip can't be done over after a crash, so those don't wait.
   is_urgent = ui.has_changed("is timing", "{@app.is_timing()}")
   if not @has_changes() { return @app.save_problem.clear() }
+  @needs_file = true
   if ui.every("save", save_interval) or is_urgent { @save_or_show_problem(path) }
 
   // Ctrl-Z goes on to suspend the program, and its timers with it.
@@ -101,7 +118,8 @@ fn edit_plan(path: Path) -> u8 {
 
   _lock = folder.lock(path)
   loaded = folder.load_plan(path)
-  var state = State { app: App.new(loaded), on_disk: [Frozen.of(loaded)] }
+  first = Frozen.of(loaded else Plan.new())
+  var state = State { app: App.new(first.value), on_disk: [first], needs_file: loaded is not none }
   state.check_checklist(path)
   var exit_code: u8 = match run_on_screen(edit state, path) {
     :quit => 0
@@ -110,11 +128,9 @@ fn edit_plan(path: Path) -> u8 {
     io.report(1, "acid-bath: can't use the terminal: {e}")
   }
 
-  if state.has_changes() {
-    state.save(path) catch e {
-      Console.print(state.app.schedule.plan.to_json())
-      exit_code = io.report(1, "acid-bath: can't save the plan, so it's printed above: {e}")
-    }
+  state.ensure_saved(path) catch e {
+    Console.print(state.app.schedule.plan.to_json())
+    exit_code = io.report(1, "acid-bath: can't save the plan, so it's printed above: {e}")
   }
 
   state.check_checklist(path)

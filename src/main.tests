@@ -1,4 +1,5 @@
 // These tests run the real main on a simulated machine, where waiting takes no time.
+import file_details
 import extra/tui
 import server/scenarios {
   CommandResult, HostProcess, becomes_true, move_clock, power_loss, read_file, run_command,
@@ -561,6 +562,34 @@ test "a checklist that can't be read doesn't keep her from her plan" with scenar
     press(app, "q", "checklist.txt doesn't match the plan")
     expect app.wait_for_exit(2s) == 0 and saved_names() == ["Sky", "Boat"]
     expect read_file("plate/checklist.txt/note") == "in a folder"
+  })
+}
+
+fn make_link(target: Path, at: Path) {
+  main_host().edit_disk(disk => with Fs, Disk, FileInfo, FileControl = edit disk {
+    file_details.make_symlink(target, at) catch e { panic("{e}") }
+  })
+}
+
+test "s refuses to write the checklist over the plan, and she can go on" with scenarios {
+  scenarios.run(main, autostart: false, () => {
+    (is_plan_linked, is_open_first) = (each(false, true), each(false, true))
+    write_file("plate/plan.json", seascape().to_json())
+    early = if is_open_first { some(open_planner("> Sky")) } else { none }
+    if is_plan_linked {
+      remove_file("plate/plan.json")
+      write_file("plate/checklist.txt", seascape().to_json())
+      make_link("checklist.txt", at: "plate/plan.json")
+    } else {
+      make_link("plan.json", at: "plate/checklist.txt")
+    }
+
+    app = early else open_planner("> Sky")
+    press(app, "s", "The checklist isn't saved: it would replace your plan, because of a link")
+    press(app, "aGull\r", "> Gull")
+    quit(app)
+    rows = read_table(screen(open_planner("> Sky"))).rows
+    expect rows.map(row => row.name) == ["Sky", "Sea", "Boat", "Gull"]
   })
 }
 

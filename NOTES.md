@@ -15,6 +15,7 @@
 12. One `u` brings back exactly the plan that I had before `o` changed it.
 13. A dip that takes exactly the length shown changes no other dip's length.
 14. `o` never takes an area further from its target.
+15. Saving the checklist never changes my saved plan.
 
 ## Other rules
 - Times are whole seconds, up to 2^32 - 1, and are typed as `1:30`, `90s` or `4m`. A bare number other than 0 is refused, since its unit would be a guess.
@@ -36,6 +37,7 @@
 - A screen that's too narrow for the table's times and one dip says so in place of the table. That takes about 40 columns.
 - A checklist can be saved in spite of warnings, and then begins with them. It's written only by `s`, which replaces the old one. If the saved one no longer matches the plan, the screen says so, and so does a message at exit. The file is read again every second, in case something else has changed it. A save that fails may still have replaced it, so it then counts as out of date unless both versions match the plan.
 - A checklist.txt that can't be read counts as out of date for as long as that lasts, and the plan opens and is saved as usual. If `s` can't write it, the screen says why.
+- `s` is refused if symbolic links make checklist.txt and plan.json one file, even one that isn't there yet. A hard link is no obstacle, since a save leaves the other name as it was.
 - A done dip of no time is done like any other: its areas can't be moved out of it, and its line on the checklist is ticked.
 - A dip that's taken back is proposed, even if it was fixed before it was done. If it's done again, it's judged against the length shown then.
 - `b` works in the planner, and not on the checklist page. The bath page lists the warnings after the steps, and counts them above the list. `s` works there too, unless the timer is running.

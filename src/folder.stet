@@ -1,4 +1,5 @@
 // The folder that holds one plate's files.
+import file_details
 import io
 import json
 import ./plan { Plan, Refusal }
@@ -10,6 +11,8 @@ pub type ChangedElsewhere {}
 pub ChangedElsewhere is Shown {
   fn text(self) -> LogLine { "something else changed plan.json; move it away first" }
 }
+
+pub type WouldReplacePlan {}
 
 // Makes the folder if it's new, and keeps other runs out until the result is dropped. Otherwise
 // each would save over the other's work.
@@ -76,4 +79,24 @@ fn read_if_present(file: Path) -> List<u8>? {
   io.read(file) catch io.Error { reason: :missing, .. } { none }
 }
 
-pub fn save_checklist(folder: Path, text: Str) { io.save("{folder}/checklist.txt", text) }
+pub fn save_checklist(folder: Path, text: Str) {
+  file: Path = "{folder}/checklist.txt"
+  if would_replace(file, "{folder}/plan.json") { fail WouldReplacePlan {} }
+  io.save(file, text)
+}
+
+// Whether saving one file would replace or create the other. `io.is_same_file` won't do, since it
+// misses a link to a missing file, and counts hard links, which a save only parts.
+fn would_replace(saved: Path, other: Path) -> Bool {
+  // Nothing can be read or saved through links that leave the folder or go in a circle.
+  _ = (io.stat(saved), io.stat(other)) catch io.Error { reason: :denied | :invalid, .. } {
+    return false
+  }
+
+  io.is_within(destination(other), destination(saved))
+}
+
+// Where a save would write, or the path itself if it's a link that a save wouldn't follow.
+fn destination(file: Path) -> Path {
+  file_details.resolve_link(file) catch io.Error { reason: :denied | :invalid, .. } { file }
+}

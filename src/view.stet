@@ -5,6 +5,7 @@ import extra/tui { Run, Style }
 import ./app { App, Question }
 import ./checklist
 import ./digits
+import ./folder { WouldReplacePlan }
 import ./grid
 import ./swatches
 import ./times { clock, in_words }
@@ -22,7 +23,12 @@ table swatch_rows_for(rows: Size) -> Size {
 }
 
 // This runs again after every key or timer, so change the state only inside a handler.
-pub fn show(edit app: App, now: Moment, ring_bell: fn(), save_checklist: fn(Str) fails io.Error) {
+pub fn show(
+  edit app: App,
+  now: Moment,
+  ring_bell: fn(),
+  save_checklist: fn(Str) fails io.Error | WouldReplacePlan,
+) {
   // A notice lasts until the next key, which then goes on to its own handler.
   ui.intercept_keys(_ => {
     app.notice.clear()
@@ -47,8 +53,11 @@ pub fn show(edit app: App, now: Moment, ring_bell: fn(), save_checklist: fn(Str)
       app.is_checklist_unreadable = false
       app.notice = "Saved checklist.txt in the plan's folder."
     } catch e {
-      app.saved_checklists.push_unique(page)
-      app.notice = "The checklist isn't saved: {e.reason}"  // The path could crowd this out.
+      if e is io.Error(_) { app.saved_checklists.push_unique(page) }
+      app.notice = "The checklist isn't saved: " + match e {
+        io.Error(problem) => "{problem.reason}"  // The path could crowd this out.
+        WouldReplacePlan(_) => "it would replace your plan, because of a link"
+      }
     }
   }
 

@@ -737,3 +737,34 @@ test "the terminal's bell rings once, in whichever run finds that the time is up
     expect second.terminal_output().count("\x07") == if stays { 0 } else { 1 }
   })
 }
+
+test "s saves the checklist when she's told to press it, though the timer runs" with scenarios {
+  scenarios.run(main, autostart: false, () => {
+    first = open_seascape()
+    press(first, "sbf40s\r ", "1:20 left")
+    quit(first)
+    expect first.terminal_output().contains("Run this again and press s.")
+    timing = saved_plan()
+
+    second = open_planner("out of date")
+    press(second, "s", "Saved checklist.txt")
+    expect not screen(second).contains("out of date")
+    page = read_file("plate/checklist.txt") else panic("it's missing")
+    expect page.contains("[x] Dip for 40 s") and page.contains("[ ] Dip for 1 min 20 s")
+
+    wait(70s)
+    expect saved_plan() == timing and not second.terminal_output().contains("\x07")
+    wait(20s)
+    expect second.terminal_output().count("\x07") == 1
+  })
+}
+
+test "s says why it couldn't save while the timer runs" with scenarios {
+  scenarios.run(main, autostart: false, () => {
+    app = open_seascape()
+    press(app, "b ", "0:30 left")
+    set_disk_fault(:full)
+    press(app, "s", "The checklist isn't saved: the disk is full")
+    press(app, "", "0:28 left")
+  })
+}

@@ -377,3 +377,23 @@ test "whatever she presses, what's bitten stays bitten unless she says otherwise
     earlier.push(after)
   }
 }
+
+test "wherever she has got to, s saves the checklist, says so and disturbs nothing" (
+  choices: [u8; 20],
+) {
+  keys = ["b", "b", "c", " ", " ", "\r", "u", "2", "n", "f40s\r"]
+  rows = each(14, 19, 24)
+  var saving = Desk.new(seascape(), 80, rows), other = Desk.new(seascape(), 80, rows)
+  for choice in choices {
+    key = keys[choice % keys.size]
+    _ = other.press(key)
+    screen = saving.press(key + "s")
+    expect shows(screen, "Saved checklist.txt") and not shows(screen, "out of date")
+    expect saving.saved == checklist.text(other.app.schedule.value)
+
+    _ = saving.wait(17s)
+    _ = other.wait(17s)
+    expect saving.app.schedule.plan == other.app.schedule.plan
+    expect saving.app.page == other.app.page and saving.bells == other.bells
+  }
+}

@@ -40,7 +40,7 @@
 - `s` is refused if symbolic links make checklist.txt and plan.json one file, even one that isn't there yet. A hard link is no obstacle, since a save leaves the other name as it was.
 - A done dip of no time is done like any other: its areas can't be moved out of it, and its line on the checklist is ticked.
 - A dip that's taken back is proposed, even if it was fixed before it was done. If it's done again, it's judged against the length shown then.
-- `b` works in the planner, and not on the checklist page. The bath page lists the warnings after the steps, and counts them above the list. `s` works there too, unless the timer is running.
+- `b` works in the planner, and not on the checklist page. The bath page lists the warnings after the steps, and counts them above the list.
 - The bell rings once for each start of the timer, even if the program is opened again or a stop is undone. If zero passes while the program is closed or suspended, or the timer is stopped, it rings when the timer is next shown.
 - Enter is refused if the clock makes the dip longer than a time can be. `f` and `u` still work.
 - Undo reaches back to the start of this run. Starting and canceling the timer aren't steps of it, and a time that's typed while the timer runs counts as a stop. Undoing a stop in the planner opens the bath page, and undoing the only area on the bath page goes back to the planner.

@@ -79,7 +79,11 @@ fn timer_keys(edit app: App, now: Moment) {
     ("f", "type the time it took"),
     ("u", "cancel the timer"),
   ])
-  key_line("Keys", [("arrows", "scroll"), ("q", "quit, and leave the timer running")])
+  key_line("Keys", [
+    ("arrows", "scroll"),
+    ("s", "save checklist"),
+    ("q", "quit, and leave the timer running"),
+  ])
   if ui.is_pressed(:enter) { app.stop_timer(now) }
   if ui.is_pressed(:char('f')) { app.ask(:time_taken) }
   if ui.is_pressed(:char('u')) { app.cancel_timer() }

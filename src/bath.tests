@@ -137,7 +137,7 @@ test "other keys do nothing while the timer runs" {
   plan = desk.app.schedule.plan
   for code in 0..128 {
     key = "{Char(u8(code))}"
-    if "\rfuq\x03\x1a".contains(key) { continue }
+    if "\rfusq\x03\x1a".contains(key) { continue }
     expect desk.press(key) == screen and desk.app.schedule.plan == plan
   }
 
@@ -307,7 +307,7 @@ test "both pages list their keys at 80 by 24" {
   expect shows(screen, "Keys arrows scroll s save checklist u undo b Esc back q quit")
   screen = desk.press(" ")
   expect shows(screen, "Dip Enter stop the timer f type the time it took u cancel the timer")
-  expect shows(screen, "Keys arrows scroll q quit, and leave the timer running")
+  expect shows(screen, "Keys arrows scroll s save checklist q quit, and leave the timer running")
 }
 
 // The length of each done dip, and the areas that lay open in it.

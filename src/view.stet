@@ -45,7 +45,7 @@ pub fn show(
   })
 
   if ui.is_pressed(:char('q')) { ui.quit() }
-  if not app.is_timing() and ui.is_pressed(:char('s')) {
+  if ui.is_pressed(:char('s')) {
     page = Frozen.of(copy app.checklist.value.bytes)
     {
       save_checklist(app.checklist.value)

@@ -117,7 +117,7 @@ def check_timer(folder):
     write_plan(folder, {"fixed": 3})
     with until_killed(folder) as (terminal, child):
         wait_for(terminal, b"Planner")
-        start = press(terminal, b"b ", b"running")
+        start = press(terminal, b"b ", b"leave")  # "leave the timer running"
         press(terminal, b"\x1a", b"\x1b[?1049l")
         time.sleep(3)
         child.send_signal(signal.SIGCONT)
@@ -147,6 +147,37 @@ def check_usual_order(folder):
     assert all((area["first_dip"], area["last_dip"]) == (0, area["tone"]) for area in plan["areas"])
 
 
+def check_linked(folder, link, target):
+    """One of the two files is a link to the other, which holds the plan until it's removed."""
+    write_plan(folder)
+    os.rename(f"{folder}/plan.json", f"{folder}/{target}")
+    os.symlink(target, f"{folder}/{link}")
+    for is_removed in False, True:
+        with until_killed(folder) as (terminal, child):
+            wait_for(terminal, b"Planner")
+            if is_removed:
+                os.remove(f"{folder}/{target}")
+            press(terminal, b"s", b"replace")
+            press(terminal, b"q", b"\x1b[?1049l")
+            assert child.wait(30) == 0
+
+        with open(f"{folder}/plan.json") as file:
+            assert len(json.load(file)["areas"]) == AREAS
+
+
+def check_pipe_at_exit(folder):
+    write_plan(folder)
+    with until_killed(folder) as (terminal, child):
+        wait_for(terminal, b"Planner")
+        os.remove(f"{folder}/plan.json")
+        os.mkfifo(f"{folder}/plan.json")
+        press(terminal, b"q", b'"done_count"')  # This is near the end of the printed plan.
+        assert child.wait(30) == 1
+
+
+check_linked("linked-checklist", "checklist.txt", "plan.json")
+check_linked("linked-plan", "plan.json", "checklist.txt")
+check_pipe_at_exit("piped-plan")
 check_timer("timed")
 check_usual_order("usual")
 check("quit", b"q", 0)

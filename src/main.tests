@@ -1,5 +1,6 @@
 // These tests run the real main on a simulated machine, where waiting takes no time.
 import file_details
+import json
 import extra/tui
 import server/scenarios {
   CommandResult, HostProcess, becomes_true, move_clock, power_loss, read_file, run_command,
@@ -83,6 +84,24 @@ test "a second window on the same plan is turned away" with scenarios {
 
     first.type_text("q")
     expect first.wait_for_exit(2s) == 0 and saved_names() == ["Sea", "Boat", "Mast"]
+  })
+}
+
+test "a second run says that the plan is open in another window" with scenarios {
+  scenarios.run(main, autostart: false, () => {
+    _ = open_seascape()
+    expect run_command("plate")
+      == CommandResult { exit_code: 1, stderr: "acid-bath: that plan is open in another window\n" }
+  })
+}
+
+test "a plain file that's given for the folder is left alone" with scenarios {
+  scenarios.run(main, autostart: false, () => {
+    write_file("plate", "notes")
+    result = run_command("plate")
+    expect result.exit_code == 1 and read_file("plate") == "notes"
+    expect result.stderr.strip_prefix("acid-bath: can't use the folder: ") is some(reason)
+      and not reason.is_blank()
   })
 }
 
@@ -200,6 +219,16 @@ test "a new plate leaves no plan.json until she has typed something" with scenar
     if has_typed { press(app, "1m\ruu", "nothing to undo") }
     expect leave(app, :control_c) == 130
     expect read_file("plate/plan.json") == if has_typed { Plan.new().to_json() } else { none }
+  })
+}
+
+test "a new plate's empty plan is printed if another file has appeared" with scenarios {
+  scenarios.run(main, autostart: false, () => {
+    app = open_planner("Your test strip")
+    write_file("plate/plan.json", "junk")
+    expect leave(app, :control_c) == 1 and has_printed(app, Plan.new())
+    expect app.terminal_output().contains("something else changed plan.json")
+    expect read_file("plate/plan.json") == "junk"
   })
 }
 
@@ -646,6 +675,20 @@ test "a done dip is judged against the same length when the plate is opened agai
     quit(second)
 
     press(open_planner("0:40✓ 0:20  1:00"), "f34s\r", "0:34✓ 0:00  1:09")
+  })
+}
+
+test "correcting a done dip changes just its time in plan.json" with scenarios {
+  scenarios.run(main, autostart: false, () => {
+    saved = `{"strip":{"patches":[30,60,120,240]},"areas":[`
+      + `{"name":"Sky","tone":0,"first_dip":0,"last_dip":1},`
+      + `{"name":"Boat","tone":3,"first_dip":0,"last_dip":1}],"dips":[{"fixed":89},"proposed"],`
+      + `"done_count":1,"intended":[{"length":84,"was_proposed":true}]}`
+    write_file("plate/plan.json", saved)
+    app = open_planner("1:29✓ 0:00")
+    press(app, "f1:30\r", "1:30✓ 2:30")
+    quit(app)
+    expect read_file("plate/plan.json") == json.pretty(saved.replace("89", "90")) + "\n"
   })
 }
 

@@ -238,3 +238,19 @@ test "a file that was edited into nonsense is refused" {
   )
   expect Plan.from_json(saved.replace(good, bad)) fails json.Error { .. }
 }
+
+test "a file whose done dips don't add up is refused in the file's own words" {
+  (contents, reason) = each(
+    (`{"dips":[{"done":5}]}`, `"dips[0].*": its name must be proposed or fixed`),
+    (`{"done_count":1}`, `breaks a rule on "dips" and "done_count"`),
+    (
+      `{"intended":[{"length":5,"was_proposed":true}]}`,
+      `breaks a rule on "done_count" and "intended"`,
+    ),
+    (
+      `{"dips":[{"fixed":5}],"done_count":1,"timer":{"started_at":"2027-01-01T00:00:00Z"}}`,
+      `breaks a rule on "dips", "done_count" and "timer"`,
+    ),
+  )
+  expect Plan.from_json(contents) fails json.Error(problem) and "{problem}" == reason
+}

@@ -28,6 +28,27 @@ test "a refused answer stays, to be mended" {
   expect desk.app.schedule.plan.strip.patches == [30, 120]
 }
 
+test "a strip that's too short is refused, and a longer one is one step of undo" {
+  var desk = Desk.new(seascape())
+  screen = desk.press("t{erase_line}1m 2m\r")
+  expect shows(screen, "Sea has tone 3, which this strip doesn't have.")
+  expect desk.app.question is some(:strip_times)
+  expect shows(desk.press(" 4m 8m\r"), "Gets 1:00 3:00 4:00 >")
+  expect shows(desk.press("u"), "Gets 0:30 1:30 2:00 >")
+}
+
+test "a tone stays on the strip, the only dip stays, and neither refusal is a step of undo" {
+  var desk = Desk.new(Plan.new())
+  off_the_strip = "Your test strip doesn't have that tone."
+  var screen = desk.press("10s 20s 30s 40s 50s 60s 70s 80s 90s 100s\raSky\r-")
+  expect shows(screen, off_the_strip) and shows(screen, "> Sky 1 0:10 0:10")
+  expect shows(desk.press("9+"), "> Sky 10 1:40 1:40")
+  screen = desk.press("+")
+  expect shows(screen, off_the_strip) and shows(screen, "> Sky 10 1:40 1:40")
+  expect shows(desk.press("X"), "A plan needs at least one dip.")
+  expect shows(desk.press("u"), "> Sky 9 1:30 1:30")
+}
+
 test "an area is renamed and removed, and both are undone" {
   var desk = Desk.new(harbor())
   expect shows(desk.press("{down}r{erase_line}sky\r"), "already an area called Sky")
@@ -424,6 +445,14 @@ test "the checklist page has every warning, and scrolls to the end" {
   expect shows(desk.press("c"), "! E should be darker than A, B, C and D")
   expect shows(desk.press(down.repeat(30)), "E 5 5 min")
   expect shows(desk.press("x" + each("c", escape)), "> A")
+}
+
+test "b and u do nothing on the checklist page" {
+  var desk = Desk.new(single_dip())
+  screen = desk.press("oc")
+  expect ["ETCHING CHECKLIST", "Dip 1 of 3", "Dip 3 of 3"].all(line => shows(screen, line))
+  expect desk.press("b") == screen and desk.press("u") == screen
+  expect shows(desk.press("c"), "Gets 0:30 1:30 2:00 >")
 }
 
 // The pairs that have to be named, worked out from the lengths alone.

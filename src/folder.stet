@@ -6,13 +6,22 @@ import ./plan { Plan, Refusal }
 
 pub type CannotOpen { pub message: LogLine }
 
-pub type ChangedElsewhere {}
+pub type NotSaved = disk(io.Error) | changed_elsewhere | would_replace_plan
 
-pub ChangedElsewhere is Shown {
-  fn text(self) -> LogLine { "something else changed plan.json; move it away first" }
+// The reason alone, for the screen, where a file's path could crowd it out.
+pub fn NotSaved.reason(self) -> LogLine {
+  match self {
+    :disk(problem) => "{problem.reason}"
+    :changed_elsewhere => "something else changed plan.json; move it away first"
+    :would_replace_plan => "it would replace your plan, because of a link"
+  }
 }
 
-pub type WouldReplacePlan {}
+pub NotSaved is Shown {
+  fn text(self) -> LogLine {
+    if self is :disk(problem) { "{problem}" } else { @reason() }
+  }
+}
 
 // Makes the folder if it's new, and keeps other runs out until the result is dropped. Otherwise
 // each would save over the other's work.
@@ -54,8 +63,8 @@ pub fn load_plan(folder: Path) -> Plan? {
 
 // What plan.json holds by now, or none if it's missing.
 pub fn reread_plan(folder: Path) -> Plan? {
-  contents = try read_if_present("{folder}/plan.json")
-  Plan.from_json(contents) catch _ { fail ChangedElsewhere {} }
+  found = read_if_present("{folder}/plan.json") catch e { fail NotSaved.disk(e) }
+  plan_held_in(try found)
 }
 
 // Replaces the file only if it's missing or holds one of our own plans. The lock doesn't keep out
@@ -63,12 +72,19 @@ pub fn reread_plan(folder: Path) -> Plan? {
 pub fn save_plan(folder: Path, plan: Plan, ours: [Frozen<Plan>]) {
   io.update("{folder}/plan.json", wait: 0s, found => {
     if found is some(contents) {
-      held = Plan.from_json(contents) catch _ { fail ChangedElsewhere {} }
-      if not ours.any(own => own.value == held) { fail ChangedElsewhere {} }
+      held = plan_held_in(contents)
+      if not ours.any(own => own.value == held) { fail NotSaved.changed_elsewhere }
     }
 
     plan.to_json().into_bytes()
-  })
+  }) catch io.Error(e) {
+    fail NotSaved.disk(e)
+  }
+}
+
+// The file was a plan or missing when the plate was opened, so anything else isn't our doing.
+fn plan_held_in(contents: [u8]) -> Plan {
+  Plan.from_json(contents) catch _ { fail NotSaved.changed_elsewhere }
 }
 
 pub fn load_checklist(folder: Path) -> List<u8>? { read_if_present("{folder}/checklist.txt") }
@@ -81,8 +97,12 @@ fn read_if_present(file: Path) -> List<u8>? {
 
 pub fn save_checklist(folder: Path, text: Str) {
   file: Path = "{folder}/checklist.txt"
-  if would_replace(file, "{folder}/plan.json") { fail WouldReplacePlan {} }
-  io.save(file, text)
+  {
+    if would_replace(file, "{folder}/plan.json") { fail NotSaved.would_replace_plan }
+    io.save(file, text)
+  } catch io.Error(e) {
+    fail NotSaved.disk(e)
+  }
 }
 
 // Whether saving one file would replace or create the other. `io.is_same_file` won't do, since it

@@ -71,12 +71,7 @@ fn State.autosave(edit self, path: Path) {
 }
 
 fn State.save_or_show_problem(edit self, path: Path) {
-  @save(path) catch e {
-    @app.save_problem = "Your plan isn't saved: " + match e {
-      io.Error(problem) => "{problem.reason}"  // The path could crowd this out.
-      else => "{e}"
-    }
-  }
+  @save(path) catch e { @app.save_problem = "Your plan isn't saved: {e.reason()}" }
 }
 
 // Something else may replace or remove the file at any time, or make it unreadable.

@@ -1,11 +1,10 @@
 // What the screen shows, and what each key does.
-import io
 import extra/term_ui as ui
 import extra/tui { Run, Style }
 import ./app { App, Question }
 import ./checklist
 import ./digits
-import ./folder { WouldReplacePlan }
+import ./folder { NotSaved }
 import ./grid
 import ./swatches
 import ./times { clock, in_words }
@@ -23,12 +22,7 @@ table swatch_rows_for(rows: Size) -> Size {
 }
 
 // This runs again after every key or timer, so change the state only inside a handler.
-pub fn show(
-  edit app: App,
-  now: Moment,
-  ring_bell: fn(),
-  save_checklist: fn(Str) fails io.Error | WouldReplacePlan,
-) {
+pub fn show(edit app: App, now: Moment, ring_bell: fn(), save_checklist: fn(Str) fails NotSaved) {
   // A notice lasts until the next key, which then goes on to its own handler.
   ui.intercept_keys(_ => {
     app.notice.clear()
@@ -53,11 +47,8 @@ pub fn show(
       app.is_checklist_unreadable = false
       app.notice = "Saved checklist.txt in the plan's folder."
     } catch e {
-      if e is io.Error(_) { app.saved_checklists.push_unique(page) }
-      app.notice = "The checklist isn't saved: " + match e {
-        io.Error(problem) => "{problem.reason}"  // The path could crowd this out.
-        WouldReplacePlan(_) => "it would replace your plan, because of a link"
-      }
+      if e is :disk(_) { app.saved_checklists.push_unique(page) }
+      app.notice = "The checklist isn't saved: {e.reason()}"
     }
   }
 

@@ -1,6 +1,8 @@
 // The state of the interface, and what she can do to it. Nothing here knows about the screen.
 import ./checklist
+import ./checklist_file { ChecklistFile }
 import ./clashes
+import ./folder { NotSaved }
 import ./plan { Plan, Refusal }
 import ./schedule { Schedule }
 import ./strip { BadStrip, Strip }
@@ -16,10 +18,7 @@ pub type App {
   pub readonly schedule: Frozen<Schedule>,
   pub readonly warnings: Frozen<List<Text>>,
   pub readonly checklist: Frozen<Text>,
-  // What the checklist's file may hold. There's more than one only after a save has failed, since
-  // that may have replaced the file all the same.
-  pub saved_checklists: List<Frozen<List<u8>>> = [],
-  pub is_checklist_unreadable: Bool = false,
+  pub checklist_file: ChecklistFile = ChecklistFile.new(),
   pub readonly page: Page = :planner,
   past: List<Frozen<Plan>> = [],
   // The cursor's row and column. The row is 0 if there are no areas.
@@ -56,21 +55,15 @@ pub fn App.is_timing(self) -> Bool { @schedule.plan.timer is not none }
 
 pub fn App.is_on_done_dip(self) -> Bool { @schedule.plan.is_done(@dip) }
 
-// Following a checklist that no longer matches the plan would ruin the plate. One that can't be
-// read may be such a checklist.
-pub fn App.is_checklist_stale(self) -> Bool {
-  @is_checklist_unreadable
-    or @saved_checklists.any(saved => saved.value[..] != @checklist.value.bytes)
-}
+pub fn App.is_checklist_stale(self) -> Bool { @checklist_file.is_stale(@checklist.value) }
 
-// Takes in what the checklist's file was found to hold, or none if it's missing. Finding one of the
-// expected versions settles nothing, since a failed save may not last.
-pub fn App.note_checklist_file(edit self, take found: List<u8>?) {
-  @is_checklist_unreadable = false
-  page = found else return @saved_checklists.clear()
-  if not @saved_checklists.any(saved => saved.value == page) {
-    @saved_checklists = [Frozen.of(page)]
+pub fn App.save_checklist(edit self, write: fn(Str) fails NotSaved) {
+  @checklist_file.save(@checklist.value, write) catch e {
+    @notice = "The checklist isn't saved: {e.reason()}"
+    return
   }
+
+  @notice = "Saved checklist.txt in the plan's folder."
 }
 
 fn App.set_plan(edit self, take plan: Plan) {

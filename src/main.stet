@@ -74,16 +74,6 @@ fn State.save_or_show_problem(edit self, path: Path) {
   @save(path) catch e { @app.save_problem = "Your plan isn't saved: {e.reason()}" }
 }
 
-// Something else may replace or remove the file at any time, or make it unreadable.
-fn State.check_checklist(edit self, path: Path) {
-  found = folder.load_checklist(path) catch _ {
-    @app.is_checklist_unreadable = true
-    return
-  }
-
-  @app.note_checklist_file(found)
-}
-
 fn ring_bell() { _ = ScreenIo.draw("\x07") }
 
 // Takes over the terminal, runs the view until it ends, and then puts the terminal back.
@@ -92,7 +82,7 @@ fn run_on_screen(edit state: State, path: Path) -> ui.Ending {
     options = ui.Options { uses_mouse: false }
     ui.run(edit state, options, (edit draft, edit provider) => with ui.View = edit provider {
       draft.autosave(path)  // This comes first, so that the frame shows how it went.
-      if ui.every("checklist", checklist_interval) { draft.check_checklist(path) }
+      if ui.every("checklist", checklist_interval) { draft.app.checklist_file.reread(path) }
       view.show(
         edit draft.app,
         Clock.now(),
@@ -115,7 +105,7 @@ fn edit_plan(path: Path) -> u8 {
   loaded = folder.load_plan(path)
   first = Frozen.of(loaded else Plan.new())
   var state = State { app: App.new(first.value), on_disk: [first], needs_file: loaded is not none }
-  state.check_checklist(path)
+  state.app.checklist_file.reread(path)
   var exit_code: u8 = match run_on_screen(edit state, path) {
     :quit => 0
     :interrupted => 130  // as a shell reports Ctrl-C
@@ -128,7 +118,7 @@ fn edit_plan(path: Path) -> u8 {
     exit_code = io.report(1, "acid-bath: can't save the plan, so it's printed above: {e}")
   }
 
-  state.check_checklist(path)
+  state.app.checklist_file.reread(path)
   if state.app.is_checklist_stale() {
     io.print_error("acid-bath: checklist.txt doesn't match the plan. Run this again and press s.")
   }

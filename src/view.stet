@@ -22,7 +22,7 @@ table swatch_rows_for(rows: Size) -> Size {
 }
 
 // This runs again after every key or timer, so change the state only inside a handler.
-pub fn show(edit app: App, now: Moment, ring_bell: fn(), save_checklist: fn(Str) fails NotSaved) {
+pub fn show(edit app: App, now: Moment, ring_bell: fn(), write_checklist: fn(Str) fails NotSaved) {
   // A notice lasts until the next key, which then goes on to its own handler.
   ui.intercept_keys(_ => {
     app.notice.clear()
@@ -39,19 +39,7 @@ pub fn show(edit app: App, now: Moment, ring_bell: fn(), save_checklist: fn(Str)
   })
 
   if ui.is_pressed(:char('q')) { ui.quit() }
-  if ui.is_pressed(:char('s')) {
-    page = Frozen.of(copy app.checklist.value.bytes)
-    {
-      save_checklist(app.checklist.value)
-      app.saved_checklists = [page]
-      app.is_checklist_unreadable = false
-      app.notice = "Saved checklist.txt in the plan's folder."
-    } catch e {
-      if e is :disk(_) { app.saved_checklists.push_unique(page) }
-      app.notice = "The checklist isn't saved: {e.reason()}"
-    }
-  }
-
+  if ui.is_pressed(:char('s')) { app.save_checklist(write_checklist) }
   if app.question is some(question) { question_dialog(edit app, question) }
 }
 

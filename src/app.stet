@@ -21,6 +21,8 @@ pub type App {
   pub checklist_file: ChecklistFile = ChecklistFile.new(),
   pub readonly page: Page = :planner,
   past: List<Frozen<Plan>> = [],
+  // Whether she has changed the plan in this run, even if she has undone that since.
+  pub readonly was_edited: Bool = false,
   // The cursor's row and column. The row is 0 if there are no areas.
   pub readonly area: Size = 0,
   pub readonly dip: Size = 0,
@@ -92,6 +94,7 @@ fn App.change(edit self, action: fn(edit Plan) fails Refusal | BadStrip | BadTim
   @notice.clear()
   if changed != @schedule.plan {
     @past.push(Frozen.of(@schedule.plan))
+    @was_edited = true
     @set_plan(changed)
   }
 

@@ -9,6 +9,7 @@ import extra/term_ui as ui
 import ./app { App }
 import ./folder
 import ./plan { Plan }
+import ./plan_file { PlanFile }
 import ./view
 
 // Plans the dips for an etching plate, and keeps the plan and its checklist in FOLDER.
@@ -26,41 +27,13 @@ claim before io.save(_, _, _) { folder.lock returned _ and folder.load_plan retu
 claim before io.update(_, _, _, _) { folder.lock returned _ and folder.load_plan returned _ }
 claim never uses files except [files.read, folder.lock, io.save, io.update]
 
-type State {
-  app: App,
-  // The plans that this run may have left in the file. There's more than one only after a save has
-  // failed, since that may have replaced the file all the same.
-  on_disk: List<Frozen<Plan>>,
-  // A new plate needs no file until she has changed its plan.
-  needs_file: Bool,
-}
-
-fn State.has_changes(self) -> Bool { @on_disk.any(saved => saved.value != @app.schedule.plan) }
-
-fn State.save(edit self, path: Path) {
-  current = Frozen.of(@app.schedule.plan)
-  @on_disk.push_unique(current)
-  folder.save_plan(path, current.value, @on_disk)
-  @on_disk = [current]
-}
-
-// Something else may have removed or replaced the file since the last save. If it still holds her
-// plan nothing is written, so that a full or read-only disk is no trouble.
-fn State.ensure_saved(edit self, path: Path) {
-  if not @has_changes() {
-    found = folder.reread_plan(path)
-    if found == @app.schedule.plan or (found is none and not @needs_file) { return }
-  }
-
-  @save(path)
-}
+type State { app: App, plan_file: PlanFile }
 
 // A save that fails is shown, and tried again until it works.
 fn State.autosave(edit self, path: Path) {
   // The start or the end of a dip can't be done over after a crash, so those don't wait.
   is_urgent = ui.has_changed("is timing", "{@app.is_timing()}")
-  if not @has_changes() { return @app.save_problem.clear() }
-  @needs_file = true
+  if not @plan_file.is_stale(@app.schedule.plan) { return @app.save_problem.clear() }
   if ui.every("save", save_interval) or is_urgent { @save_or_show_problem(path) }
 
   // Ctrl-Z goes on to suspend the program, and its timers with it.
@@ -71,7 +44,9 @@ fn State.autosave(edit self, path: Path) {
 }
 
 fn State.save_or_show_problem(edit self, path: Path) {
-  @save(path) catch e { @app.save_problem = "Your plan isn't saved: {e.reason()}" }
+  @plan_file.save(path, @app.schedule.plan) catch e {
+    @app.save_problem = "Your plan isn't saved: {e.reason()}"
+  }
 }
 
 fn ring_bell() { _ = ScreenIo.draw("\x07") }
@@ -103,8 +78,9 @@ fn edit_plan(path: Path) -> u8 {
 
   _lock = folder.lock(path)
   loaded = folder.load_plan(path)
-  first = Frozen.of(loaded else Plan.new())
-  var state = State { app: App.new(first.value), on_disk: [first], needs_file: loaded is not none }
+  opened = loaded else Plan.new()
+  plan_file = PlanFile.new(opened, is_new_plate: loaded is none)
+  var state = State { app: App.new(opened), plan_file }
   state.app.checklist_file.reread(path)
   var exit_code: u8 = match run_on_screen(edit state, path) {
     :quit => 0
@@ -113,7 +89,7 @@ fn edit_plan(path: Path) -> u8 {
     io.report(1, "acid-bath: can't use the terminal: {e}")
   }
 
-  state.ensure_saved(path) catch e {
+  state.plan_file.ensure_saved(path, state.app.schedule.plan, state.app.was_edited) catch e {
     Console.print(state.app.schedule.plan.to_json())
     exit_code = io.report(1, "acid-bath: can't save the plan, so it's printed above: {e}")
   }

@@ -3,7 +3,8 @@ import ./checklist
 import ./checklist_file { ChecklistFile }
 import ./clashes
 import ./folder { NotSaved }
-import ./plan { Plan, Refusal }
+import ./plan { Plan }
+import ./refusal { Refusal }
 import ./schedule { Schedule }
 import ./strip { BadStrip, Strip }
 import ./timer { Timer }

@@ -2,7 +2,8 @@
 import file_details
 import io
 import json
-import ./plan { Plan, Refusal }
+import ./plan { Plan }
+import ./refusal { Refusal }
 
 pub type CannotOpen { pub message: LogLine }
 

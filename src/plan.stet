@@ -2,6 +2,7 @@
 // how far that work has got.
 import json { Json }
 import unicode
+import ./refusal { Refusal }
 import ./strip { Strip }
 import ./timer { Timer }
 import ./times { Seconds }
@@ -83,45 +84,6 @@ pub spec fn has_distinct_names(areas: [Area]) -> Bool {
 
 Plan is Json { is_saved = true }
 
-pub type Refusal =
-  | bad_name
-  | name_taken(Text)
-  | no_strip
-  | no_areas
-  | no_such_tone
-  | tone_in_use(Area)
-  | only_dip
-  | only_dip_of(Text)
-  | dip_is_fixed(Size)
-  | further_from_target(Text)
-  | all_done
-  | dip_is_done(Size)
-  | not_last_done(Size)
-  | before_done(Size)
-  | was_open(name: Text, dip: Size)
-  | was_covered(name: Text, dip: Size)
-
-pub fn Refusal.message(self) -> Text {
-  match self {
-    :bad_name => "Type a name, on one line."
-    :name_taken(name) => "There's already an area called {name}."
-    :no_strip => "Enter your test strip first."
-    :no_areas => "Add an area first."
-    :no_such_tone => "Your test strip doesn't have that tone."
-    :tone_in_use(area) => "{area.name} has tone {area.tone + 1}, which this strip doesn't have."
-    :only_dip => "A plan needs at least one dip."
-    :only_dip_of(name) => "This is the only dip that bites {name}. Move that area first."
-    :dip_is_fixed(dip) => "You fixed dip {dip + 1}, which this would replace. Press p on it first."
-    :further_from_target(name) => "That order would take {name} further from its target."
-    :all_done => "Every dip is done. Press n on the last one to add another first."
-    :dip_is_done(dip) => "Dip {dip + 1} is done, so it can't be removed."
-    :not_last_done(last) => "Only the last done dip can be taken back, and that's dip {last + 1}."
-    :before_done(dip) => "Dip {dip + 1} is done, so a new dip can't come before it."
-    :was_open(name, dip) => "Dip {dip + 1} is done, and {name} lay open in it."
-    :was_covered(name, dip) => "Dip {dip + 1} is done, and {name} wasn't open in it."
-  }
-}
-
 pub fn Plan.new() -> Plan {
   claim has_distinct_names(result.areas)
 
@@ -199,7 +161,7 @@ pub fn Plan.next_dip(self) -> Size? {
 // Areas keep the numbers of their tones, so a strip made with fresh acid retimes the whole plan.
 pub fn Plan.set_strip(edit self, take new: Strip) {
   if @areas.first_where(area => area.tone >= new.patches.size) is some(area) {
-    fail Refusal.tone_in_use(area)
+    fail Refusal.tone_in_use(area.name, area.tone)
   }
 
   @strip = new

@@ -26,7 +26,7 @@ test "an area needs a strip, and a name of its own" {
 test "a tone has to be on the strip" {
   var plan = harbor()
   expect plan.set_tone(0, each(-1, 4)) fails :no_such_tone
-  expect plan.set_strip(Strip.parse("1m 2m 3m")) fails :tone_in_use(Area { name: "Boat", .. })
+  expect plan.set_strip(Strip.parse("1m 2m 3m")) fails :tone_in_use("Boat", 3)
   expect plan == harbor()
 }
 

@@ -1,6 +1,7 @@
 // A plan with a length for each dip, and the time that this gives each area.
-import ./plan { Area, Plan, Refusal, is_usual_order }
+import ./plan { Area, Plan, is_usual_order }
 import ./proposal
+import ./refusal { Refusal }
 
 part proofs/schedule
 

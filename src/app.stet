@@ -10,7 +10,8 @@ import ./strip { BadStrip, Strip }
 import ./timer { Timer }
 import ./times { BadTime, Seconds }
 
-pub type Question = strip_times | new_area | area_name | dip_length | done_time | time_taken
+// Each question is named for the edit of the plan that its answer makes.
+pub type Question = set_strip | add_area | rename_area | fix_dip | correct_dip | finish_dip
 
 pub type Page = planner | checklist | bath
 
@@ -48,7 +49,7 @@ pub fn App.new(take plan: Plan) -> App {
     warnings: Frozen.of(clashes.warnings(schedule.value)),
     checklist: Frozen.of(checklist.text(schedule.value)),
     page: if schedule.plan.timer is none { :planner } else { :bath },
-    question: if schedule.plan.strip.patches.is_empty() { :strip_times } else { none },
+    question: if schedule.plan.strip.patches.is_empty() { :set_strip } else { none },
   }
 }
 
@@ -163,9 +164,14 @@ pub fn App.remove_dip(edit self) {
   }
 }
 
-pub fn App.propose_length(edit self) {
+pub fn App.free_dip(edit self) {
   dip = @dip
-  _ = @change((edit plan) => plan.set_dip(dip, :proposed))
+  _ = @change((edit plan) => plan.free_dip(dip))
+}
+
+pub fn App.take_back_dip(edit self) {
+  dip = @dip
+  _ = @change((edit plan) => plan.take_back_dip(dip))
 }
 
 pub fn App.lay_out(edit self) {
@@ -236,18 +242,18 @@ fn App.finish_dip(edit self, length: Seconds) {
 }
 
 pub fn App.ask(edit self, question: Question) {
-  if question is :new_area and @schedule.plan.strip.patches.is_empty() { return @ask(:strip_times) }
-  if question is :new_area and @schedule.plan.next_dip() is none {
+  if question is :add_area and @schedule.plan.strip.patches.is_empty() { return @ask(:set_strip) }
+  if question is :add_area and @schedule.plan.next_dip() is none {
     @notice = Refusal.all_done.message()
     return
   }
 
   @question = question
   @answer = match question {
-    :strip_times => @schedule.plan.strip.as_typed()
-    :new_area => ""
-    :area_name => Text(@schedule.plan.areas[@area].name)
-    :dip_length | :done_time | :time_taken => ""
+    :set_strip => @schedule.plan.strip.as_typed()
+    :add_area => ""
+    :rename_area => Text(@schedule.plan.areas[@area].name)
+    :fix_dip | :correct_dip | :finish_dip => ""
   }
 }
 
@@ -260,17 +266,18 @@ pub fn App.submit_answer(edit self) {
   (area, dip) = (@area, @dip)
   schedule = copy @schedule
   is_accepted = @change((edit plan) => match question {
-    :strip_times => plan.set_strip(Strip.parse(answer))
-    :new_area => plan.add_area(answer)
-    :area_name => plan.rename_area(area, answer)
-    :dip_length | :done_time => plan.set_dip(dip, :fixed(times.parse(answer)))
-    :time_taken => plan.finish_dip(times.parse(answer), shown: schedule.lengths[plan.done_count])
+    :set_strip => plan.set_strip(Strip.parse(answer))
+    :add_area => plan.add_area(answer)
+    :rename_area => plan.rename_area(area, answer)
+    :fix_dip => plan.fix_dip(dip, times.parse(answer))
+    :correct_dip => plan.correct_dip(dip, times.parse(answer))
+    :finish_dip => plan.finish_dip(times.parse(answer), shown: schedule.lengths[plan.done_count])
   })
 
   if not is_accepted { return }
 
   @question = none
-  if question is :new_area {
+  if question is :add_area {
     @area = @schedule.plan.areas.size - 1
     @notice = "Now press the number of its tone."
   }

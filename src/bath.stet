@@ -85,7 +85,7 @@ fn timer_keys(edit app: App, now: Moment) {
     ("q", "quit, and leave the timer running"),
   ])
   if ui.is_pressed(:enter) { app.stop_timer(now) }
-  if ui.is_pressed(:char('f')) { app.ask(:time_taken) }
+  if ui.is_pressed(:char('f')) { app.ask(:finish_dip) }
   if ui.is_pressed(:char('u')) { app.cancel_timer() }
 }
 
@@ -94,7 +94,7 @@ fn waiting_keys(edit app: App, now: Moment) {
     action = if app.schedule.lengths[dip] == 0 { "mark it done" } else { "start the timer" }
     key_line("Dip", [("Space", action), ("f", "type the time it took")])
     if ui.is_pressed(:char(' ')) { app.start_dip(now) }
-    if ui.is_pressed(:char('f')) { app.ask(:time_taken) }
+    if ui.is_pressed(:char('f')) { app.ask(:finish_dip) }
   }
 
   if ui.is_pressed(:char('u')) { app.undo() }

@@ -122,7 +122,7 @@ test "the real time replaces a fixed one, and only then is the checklist out of 
   screen = desk.press("\r")
   expect shows(screen, "Dip 2 of 3 Length 1:28") and shows(screen, "checklist is out of date")
   var expected = seascape()
-  expected.set_dip(0, :fixed(35))
+  expected.fix_dip(0, 35)
   expected.finish_dip(32, shown: 35)
   expect desk.app.schedule.plan == expected
 
@@ -279,7 +279,7 @@ fn crowded() -> Plan {
     built.varnish_after(index, 0)
   }
 
-  built.set_dip(0, :fixed(10))
+  built.fix_dip(0, 10)
   built
 }
 
@@ -352,9 +352,9 @@ test "whatever she presses, what's bitten stays bitten unless she says otherwise
     (app, before) = (copy desk.app, bites(desk))
     _ = desk.press(key)
     question = desk.app.question
-    if question is :new_area { _ = desk.press("Gull {number}\r") }
-    if question is :strip_times { _ = desk.press(" {number + 5}m\r") }
-    if question is :dip_length | :done_time | :time_taken { _ = desk.press("{choice}s\r") }
+    if question is :add_area { _ = desk.press("Gull {number}\r") }
+    if question is :set_strip { _ = desk.press(" {number + 5}m\r") }
+    if question is :fix_dip | :correct_dip | :finish_dip { _ = desk.press("{choice}s\r") }
 
     var expected = copy before
     after = bites(desk)

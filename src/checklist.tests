@@ -35,8 +35,8 @@ test "the checklist has each step in order, and the totals" {
 
 test "the checklist warns of clashes, misses and empty dips" {
   var plan = plan_of("1m 4m", 3, [("Sky", 1, 1, 2), ("Boat", 2, 1, 1)])
-  plan.set_dip(0, :fixed(60))
-  plan.set_dip(1, :fixed(30))
+  plan.fix_dip(0, 60)
+  plan.fix_dip(1, 30)
   page = text(Schedule.new(plan))
   expect page.contains("! Boat should be darker than Sky, but gets less time (1 min).")
   expect page.contains("30 s too long") and page.contains("3 min too short")
@@ -90,7 +90,7 @@ test "someone who follows the page gets the schedule's times" (
   }
 
   for dip, length in fixed {
-    if length is some(seconds) { plan.set_dip(dip, :fixed(seconds)) }
+    if length is some(seconds) { plan.fix_dip(dip, seconds) }
   }
 
   schedule = Schedule.new(plan)

@@ -7,14 +7,14 @@ test "a good order has no clashes" { expect messages(each(Plan.new(), harbor()))
 
 test "areas of one tone don't clash, whatever their times" {
   var plan = plan_of("1m", 2, [("Sky", 1, 1, 1), ("Sea", 1, 1, 2)])
-  plan.set_dip(1, :fixed(20))
+  plan.fix_dip(1, 20)
   expect messages(plan) == []
 }
 
 test "a darker area with less time is named, with the lighter one" {
   var plan = plan_of("1m 4m", 2, [("Sky", 1, 1, 2), ("Boat", 2, 1, 1)])
-  plan.set_dip(0, :fixed(60))
-  plan.set_dip(1, :fixed(1))
+  plan.fix_dip(0, 60)
+  plan.fix_dip(1, 1)
   expect messages(plan) == ["Boat should be darker than Sky, but gets less time (1 min)."]
 }
 
@@ -26,8 +26,8 @@ test "a wrong order is named even if the proposal evens the times out" {
 test "every lighter area is named, and ties come last" {
   areas = [("Sky", 1, 1, 1), ("Sand", 1, 1, 1), ("Sea", 2, 1, 1), ("Boat", 3, 2, 2)]
   var plan = plan_of("1m 2m 4m", 2, areas)
-  plan.set_dip(0, :fixed(60))
-  plan.set_dip(1, :fixed(0))
+  plan.fix_dip(0, 60)
+  plan.fix_dip(1, 0)
   expect messages(plan) == [
     "Boat should be darker than Sky, Sand and Sea, but gets less time (0 s).",
     "Sea should be darker than Sky and Sand, but gets the same time (1 min).",
@@ -36,7 +36,7 @@ test "every lighter area is named, and ties come last" {
 
 test "a name that's part of another is still given" {
   var plan = plan_of("30s 1m 2m 4m", 1, [("Seagull", 1, 1, 1), ("Sea", 1, 1, 1), ("Boat", 4, 1, 1)])
-  plan.set_dip(0, :fixed(60))
+  plan.fix_dip(0, 60)
   expect messages(plan)
     == ["Boat should be darker than Seagull and Sea, but gets the same time (1 min)."]
 }
@@ -50,14 +50,14 @@ test "each name has its own place in the list, whichever others it's part of" {
     each(([a], "{a}"), ([a, b], "{a} and {b}"), ([a, b, c], "{a}, {b} and {c}"))
   var plan = plan_of("1m 4m", 1, [("Boat", 2, 1, 1)])
   for name in names { plan.add_area(name) }
-  plan.set_dip(0, :fixed(60))
+  plan.fix_dip(0, 60)
   expect messages(plan) == ["Boat should be darker than {listed}, but gets the same time (1 min)."]
 }
 
 // The warnings when the first dip is fixed at this length.
 fn messages_after(first: Int, dip_count: Size, areas: [(Str, Int, Int, Int)]) -> List<Text> {
   var plan = plan_of("30s 1m 2m 4m", dip_count, areas)
-  plan.set_dip(0, :fixed(first))
+  plan.fix_dip(0, first)
   messages(plan)
 }
 
@@ -86,8 +86,8 @@ test "an area that's out of order isn't named again for its miss" {
 
 test "an area's miss is named though its name is part of one that's out of order" {
   var plan = plan_of("30s 1m 2m 4m", 2, [("Sea", 1, 2, 2), ("Seagull", 1, 1, 1), ("Boat", 4, 1, 1)])
-  plan.set_dip(0, :fixed(60))
-  plan.set_dip(1, :fixed(0))
+  plan.fix_dip(0, 60)
+  plan.fix_dip(1, 0)
   expect messages(plan) == [
     "Boat should be darker than Seagull, but gets the same time (1 min).",
     "Sea gets 0 s, but its target is 30 s.",

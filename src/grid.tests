@@ -53,7 +53,7 @@ test "the table is true wherever the cursor is" {
 
 test "the longest times fit in the table" {
   var plan = valley()
-  for dip in 0..8 { plan.set_dip(dip, :fixed(0xffff_ffff - dip)) }
+  for dip in 0..8 { plan.fix_dip(dip, 0xffff_ffff - dip) }
   if each(false, true) { finish(edit plan, 0xffff_ffff) }
   var desk = Desk.new(plan)
   screen = desk.press(right.repeat(each(0..8)))
@@ -62,7 +62,7 @@ test "the longest times fit in the table" {
 
 test "a narrow screen doesn't show a dip of 10:15 as 1" {
   var plan = harbor()
-  plan.set_dip(0, :fixed(615))
+  plan.fix_dip(0, 615)
   var desk = Desk.new(plan, 32, 24)
   screen = desk.press("")
   expect not shows(screen, "Gets 1 ")

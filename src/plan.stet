@@ -48,14 +48,21 @@ pub type Plan {
     area.tone < @strip.patches.size and area.first_dip <= area.last_dip < @dips.size
   }
   // Only an edit of the dips can touch a length that she fixed.
-  claim every method except [set_dip, add_dip_after, remove_dip, finish_dip, lay_out] {
-    @dips == old @dips
-  }
+  claim every method except [
+    fix_dip,
+    free_dip,
+    correct_dip,
+    take_back_dip,
+    finish_dip,
+    add_dip_after,
+    remove_dip,
+    lay_out,
+  ] { @dips == old @dips }
   // What's bitten stays bitten. The edits that are left out say what they do in their own claims.
-  claim every method except [set_dip, finish_dip] {
+  claim every method except [take_back_dip, finish_dip] {
     @done_count == old @done_count and @intended == old @intended
   }
-  claim every method except [set_dip] {
+  claim every method except [correct_dip, take_back_dip] {
     every dip in 0..old @done_count { dip < @dips.size and @dips[dip] == (old @dips)[dip] }
   }
   claim every method except [rename_area] {
@@ -238,26 +245,42 @@ fn Plan.check_move(self, current: Area, first_dip: Size, last_dip: Size) {
   }
 }
 
-// Fixing a done dip corrects its time. Proposing one takes it back, if it's the last that's done.
-pub fn Plan.set_dip(edit self, dip: Size, length: Dip) {
-  require @timer is none
-  claim @dips == if succeeds { (old @dips).with_item_at(dip, length) } else { old @dips }
-  claim fails == (length is :proposed and dip + 1 < old @done_count)
-  claim @done_count
-    == if length is :proposed and dip + 1 == old @done_count { dip } else { old @done_count }
+// Gives a dip that's still to come a length of her own.
+pub fn Plan.fix_dip(edit self, dip: Size, length: Seconds) {
+  require @timer is none and not @is_done(dip)
+  claim @dips == (old @dips).with_item_at(dip, :fixed(length))
 
-  // A corrected time is judged against the same length.
+  @dips[dip] = :fixed(length)
+}
+
+// Has the length of a dip that's still to come proposed again.
+pub fn Plan.free_dip(edit self, dip: Size) {
+  require @timer is none and not @is_done(dip)
+  claim @dips == (old @dips).with_item_at(dip, :proposed)
+
+  @dips[dip] = :proposed
+}
+
+// Changes the time that a done dip took. That's still judged against the same length.
+pub fn Plan.correct_dip(edit self, dip: Size, took: Seconds) {
+  require @timer is none and @is_done(dip)
+  claim @dips == (old @dips).with_item_at(dip, :fixed(took))
+
+  @dips[dip] = :fixed(took)
+}
+
+// Makes a done dip a proposed one, if it's the last that's done.
+pub fn Plan.take_back_dip(edit self, dip: Size) {
+  require @timer is none and @is_done(dip)
+  claim fails == (dip + 1 < old @done_count)
+  claim @dips == if succeeds { (old @dips).with_item_at(dip, :proposed) } else { old @dips }
+  claim @done_count == if succeeds { dip } else { old @done_count }
   claim every done in 0..@done_count { @intended_for(done) == (old self).intended_for(done) }
 
-  if length is :proposed {
-    if @is_done(dip + 1) { fail Refusal.not_last_done(@done_count - 1) }
-    if @is_done(dip) {
-      @done_count = dip
-      _ = @intended.pop()
-    }
-  }
-
-  @dips[dip] = length
+  if @is_done(dip + 1) { fail Refusal.not_last_done(@done_count - 1) }
+  @done_count = dip
+  _ = @intended.pop()
+  @dips[dip] = :proposed
 }
 
 // Makes the next dip done, at the time that it really took in place of the one that was shown.

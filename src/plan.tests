@@ -47,7 +47,7 @@ test "drawing and varnishing move, and push each other along" {
 
 test "a new dip has the same areas open as the one before it" {
   var plan = harbor()
-  plan.set_dip(1, :fixed(45))
+  plan.fix_dip(1, 45)
   plan.add_dip_after(1)
   expect plan.spans() == [(1, 1), (1, 3), (1, 4), (4, 4)]
   expect plan.dips == [:proposed, :fixed(45), :proposed, :proposed]
@@ -73,21 +73,21 @@ test "a dip stays if nothing else bites an area" {
 
 test "a dip is done at its real time, even if she had fixed another" {
   var plan = seascape()
-  plan.set_dip(0, :fixed(35))
+  plan.fix_dip(0, 35)
   finish(edit plan, 32)
   expect plan.dips == [:fixed(32), :proposed, :proposed] and plan.next_dip() == 1
 }
 
 test "a done dip stays done when it's corrected, and only the last is taken back" {
   var plan = seascape([30, 110])
-  expect plan.set_dip(0, :proposed) fails :not_last_done(1)
-  plan.set_dip(0, :fixed(40))
-  plan.set_dip(2, :proposed)
+  expect plan.take_back_dip(0) fails :not_last_done(1)
+  plan.correct_dip(0, 40)
+  plan.free_dip(2)
   var corrected = seascape([40])
   corrected.finish_dip(110, shown: 90)
   expect plan == corrected
 
-  plan.set_dip(1, :proposed)
+  plan.take_back_dip(1)
   expect plan == seascape([40])
 }
 
@@ -172,7 +172,7 @@ test "a fixed or done dip that the usual order has too keeps its length" {
   var plan = seascape([40])
   plan.set_tone(1, 3)
   plan.set_tone(2, 1)
-  plan.set_dip(1, :fixed(45))
+  plan.fix_dip(1, 45)
   plan.lay_out()
   expect plan.spans() == [(1, 1), (1, 3), (1, 2)]
   expect plan.dips == [:fixed(40), :fixed(45), :proposed] and plan.done_count == 1
@@ -182,7 +182,7 @@ test "the usual order is refused if it would drop a fixed dip, or open other are
   var plan = harbor()
   plan.add_dip_after(2)
   dip = each(0..4)
-  plan.set_dip(dip, :fixed(45))
+  plan.fix_dip(dip, 45)
   before = copy plan
   expect plan.lay_out() fails :dip_is_fixed(refused) and refused == dip
   expect plan == before
@@ -206,7 +206,7 @@ test "the usual order is refused if it would change what's bitten" {
 test "a plan reads back as it was saved" {
   var plan = harbor()
   plan.add_area(`Café "Nord"`)
-  plan.set_dip(1, :fixed(45))
+  plan.fix_dip(1, 45)
   if each(false, true) { finish(edit plan, 32) }
   plan.set_timer(each(none, Timer { started_at: Moment.from_seconds(1_800_000_000) + 123_456us }))
   expect Plan.from_json(plan.to_json()) == plan

@@ -26,14 +26,14 @@ test "a conflict doesn't spoil an area that has no part in it" {
 
 test "the other dips make up for one that she fixed" {
   var plan = harbor()
-  plan.set_dip(0, :fixed(45))
+  plan.fix_dip(0, 45)
   expect dip_lengths(plan) == [45, 75, 120]
 }
 
 const four_tones = "30s 1m 2m 4m"
 
 fn with_first_dip(take plan: Plan, length: Int) -> Plan {
-  plan.set_dip(0, :fixed(length))
+  plan.fix_dip(0, length)
   plan
 }
 
@@ -57,7 +57,7 @@ test "if one of two overbitten areas has to get more, the upper row is spared" {
   areas = [("Sky", 1, 1, 2), ("Boat", 4, 2, 3), ("Sand", 1, 3, 4)]
   is_sky_first = each(true, false)
   var plan = plan_of(four_tones, 4, if is_sky_first { areas[..] } else { areas.reversed() })
-  for dip in [0, 3] { plan.set_dip(dip, :fixed(60)) }
+  for dip in [0, 3] { plan.fix_dip(dip, 60) }
   expect dip_lengths(plan) == if is_sky_first { [60, 0, 240, 60] } else { [60, 240, 0, 60] }
 }
 
@@ -93,7 +93,7 @@ fn expect_exact(lengths: [Int], is_fixed: [Bool], ends: [(Int, Int)]) {
   }
 
   for dip in 0..lengths.size {
-    if is_fixed[dip] { plan.set_dip(dip, :fixed(lengths[dip])) }
+    if is_fixed[dip] { plan.fix_dip(dip, lengths[dip]) }
   }
 
   proposed = dip_lengths(plan)
@@ -205,7 +205,7 @@ test "overbitten areas get the least that's left, and then later dips do, by a s
     plan.varnish_after(index, max(a, b))
   }
 
-  for (dip, length) in fixed { plan.set_dip(dip, :fixed(length)) }
+  for (dip, length) in fixed { plan.fix_dip(dip, length) }
 
   spoiled = past_saving(plan)
   rest = plan.areas.filter(area => not spoiled.has(area))

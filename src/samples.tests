@@ -63,8 +63,8 @@ pub fn valley() -> Plan {
     ("Shadows", 9, 1, 8),
     ("Crows", 7, 7, 8),
   ])
-  built.set_dip(1, :fixed(25))
-  built.set_dip(6, :fixed(135))
+  built.fix_dip(1, 25)
+  built.fix_dip(6, 135)
   built
 }
 
@@ -94,7 +94,7 @@ pub fn Sketch.plan(self) -> Plan {
 
   for dip, length in @dips {
     seconds = length else continue
-    built.set_dip(dip, :fixed(seconds))
+    built.fix_dip(dip, seconds)
     if dip == built.done_count and dip < @done { built.finish_dip(seconds, shown: seconds) }
   }
 

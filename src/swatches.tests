@@ -68,8 +68,8 @@ test "on a color screen, the strip and the swatches run from pale to dark" {
 
 test "an area that's never bitten shows as paper, and one that's left in shows as ink" {
   var plan = plan_of("1m", 2, [("Sky", 1, 1, 1), ("Boat", 1, 2, 2)])
-  plan.set_dip(0, :fixed(0))
-  plan.set_dip(1, :fixed(3600))
+  plan.fix_dip(0, 0)
+  plan.fix_dip(1, 3600)
   var desk = Desk.new(plan)
   expect read_swatches(desk.frame_after(""), 2).map(swatch => swatch.gets) == [245, 15]
 }

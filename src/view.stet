@@ -81,9 +81,9 @@ fn planner(edit app: App, rows: Size) {
   warnings(app)
   notice_line(app)
 
-  if ui.is_pressed(:char('a')) { app.ask(:new_area) }
+  if ui.is_pressed(:char('a')) { app.ask(:add_area) }
   if ui.is_pressed(:char('o')) { app.lay_out() }
-  if ui.is_pressed(:char('t')) { app.ask(:strip_times) }
+  if ui.is_pressed(:char('t')) { app.ask(:set_strip) }
   if ui.is_pressed(:char('u')) { app.undo() }
   if ui.is_pressed(:char('c')) { app.turn_to(:checklist) }
   if ui.is_pressed(:char('b')) { app.turn_to(:bath) }
@@ -155,10 +155,12 @@ fn dip_keys(edit app: App) {
   if ui.is_pressed(:char('n')) { app.add_dip() }
   if ui.is_pressed(:char('X')) { app.remove_dip() }
   if ui.is_pressed(:char('f')) {
-    app.ask(if app.is_on_done_dip() { :done_time } else { :dip_length })
+    app.ask(if app.is_on_done_dip() { :correct_dip } else { :fix_dip })
   }
 
-  if ui.is_pressed(:char('p')) { app.propose_length() }
+  if ui.is_pressed(:char('p')) {
+    if app.is_on_done_dip() { app.take_back_dip() } else { app.free_dip() }
+  }
 }
 
 fn area_keys(edit app: App) {
@@ -170,7 +172,7 @@ fn area_keys(edit app: App) {
 
   if ui.is_pressed(:char('+')) { app.shift_tone(1) }
   if ui.is_pressed(:char('-')) { app.shift_tone(-1) }
-  if ui.is_pressed(:char('r')) { app.ask(:area_name) }
+  if ui.is_pressed(:char('r')) { app.ask(:rename_area) }
   if ui.is_pressed(:char('x')) { app.remove_area() }
 }
 
@@ -198,12 +200,12 @@ fn warnings(app: App) {
 }
 
 table wording(question: Question) -> (Str, Str) {
-  :strip_times => ("Your test strip", "How long was each patch in the bath, in all? Start with the lightest, as in: 30s 1m 2m 4:30")
-  :new_area    => ("New area", "What's this part of the picture called?")
-  :area_name   => ("Rename the area", "What's this part of the picture called?")
-  :dip_length  => ("Fix this dip's length", "How long, as in 1:30, 90s or 4m? The other dips will make up for it if they can.")
-  :done_time   => ("Correct this dip's time", "How long did it really take, as in 1:30, 90s or 4m? It stays done.")
-  :time_taken  => ("The time that this dip took", "How long was the plate in the bath, as in 1:30, 90s or 4m? The dip is then done.")
+  :set_strip   => ("Your test strip", "How long was each patch in the bath, in all? Start with the lightest, as in: 30s 1m 2m 4:30")
+  :add_area    => ("New area", "What's this part of the picture called?")
+  :rename_area => ("Rename the area", "What's this part of the picture called?")
+  :fix_dip     => ("Fix this dip's length", "How long, as in 1:30, 90s or 4m? The other dips will make up for it if they can.")
+  :correct_dip => ("Correct this dip's time", "How long did it really take, as in 1:30, 90s or 4m? It stays done.")
+  :finish_dip  => ("The time that this dip took", "How long was the plate in the bath, as in 1:30, 90s or 4m? The dip is then done.")
 }
 
 fn question_dialog(edit app: App, question: Question) {

@@ -32,7 +32,7 @@ test "a strip that's too short is refused, and a longer one is one step of undo"
   var desk = Desk.new(seascape())
   screen = desk.press("t{erase_line}1m 2m\r")
   expect shows(screen, "Sea has tone 3, which this strip doesn't have.")
-  expect desk.app.question is some(:strip_times)
+  expect desk.app.question is some(:set_strip)
   expect shows(desk.press(" 4m 8m\r"), "Gets 1:00 3:00 4:00 >")
   expect shows(desk.press("u"), "Gets 0:30 1:30 2:00 >")
 }
@@ -318,7 +318,7 @@ fn after_laying_out(plan: Plan) -> Plan? {
     }
 
     intended = plan.intended_for(dip)
-    if intended?.was_proposed != true { usual.set_dip(dip, length) }
+    if intended?.was_proposed != true { usual.fix_dip(dip, seconds) }
     if intended is some(shown) { usual.finish_dip(seconds, shown.length) }
   }
 
@@ -377,7 +377,7 @@ test "so does o when she changes a tone partway through the usual order" (
   var plan = by_hand(sketch.plan())
   for dip, length in lengths.first_items(plan.dips.size) {
     seconds = length else continue
-    plan.set_dip(dip, :fixed(seconds))
+    plan.fix_dip(dip, seconds)
     if dip == plan.done_count and dip < sketch.done { plan.finish_dip(seconds, shown: seconds) }
   }
 
@@ -416,7 +416,7 @@ test "no keys break the screen, at any size" (choices: List<u8>, columns: u8, ro
     events = desk.session.active_events()
     desk.session.send_event(events[choice % events.size])
     _ = desk.press(
-      if desk.app.question is :dip_length | :done_time | :time_taken { "{choice}s\r" } else { "" }
+      if desk.app.question is :fix_dip | :correct_dip | :finish_dip { "{choice}s\r" } else { "" }
     )
     expect desk.app.dip < desk.app.schedule.plan.dips.size
     expect desk.app.area < desk.app.schedule.plan.areas.size or not desk.app.has_areas()

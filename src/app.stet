@@ -80,7 +80,14 @@ fn App.set_plan(edit self, take plan: Plan) {
   if @schedule.plan.timer is not none { @page = :bath }
 }
 
-// Every edit goes through here. If it's refused, the plan stays as it was and the notice says why.
+// Every edit that changes the plan ends here, as one step of undo.
+fn App.step_to(edit self, take changed: Plan) {
+  @past.push(Frozen.of(@schedule.plan))
+  @was_edited = true
+  @set_plan(changed)
+}
+
+// Tries an edit. If it's refused, the plan stays as it was and the notice says why.
 fn App.change(edit self, action: fn(edit Plan) fails Refusal | BadStrip | BadTime) -> Bool {
   var changed = copy @schedule.plan
   action(edit changed) catch e {
@@ -94,12 +101,7 @@ fn App.change(edit self, action: fn(edit Plan) fails Refusal | BadStrip | BadTim
   }
 
   @notice.clear()
-  if changed != @schedule.plan {
-    @past.push(Frozen.of(@schedule.plan))
-    @was_edited = true
-    @set_plan(changed)
-  }
-
+  if changed != @schedule.plan { @step_to(changed) }
   true
 }
 
@@ -236,9 +238,22 @@ fn App.set_timer(edit self, timer: Timer?) {
   @set_plan(changed)
 }
 
-fn App.finish_dip(edit self, length: Seconds) {
-  shown = @next_length()
-  _ = @change((edit plan) => plan.finish_dip(length, shown))
+fn App.finish_dip(edit self, took: Seconds) {
+  var changed = copy @schedule.plan
+  changed.finish_dip(took, shown: @next_length())
+  @notice.clear()
+  @step_to(changed)
+}
+
+// Returns false if her answer isn't a time.
+fn App.finish_dip_as_typed(edit self) -> Bool {
+  took = times.parse(@answer) catch e {
+    @notice = e.message()
+    return false
+  }
+
+  @finish_dip(took)
+  true
 }
 
 pub fn App.ask(edit self, question: Question) {
@@ -264,15 +279,14 @@ pub fn App.submit_answer(edit self) {
   question = @question else return
   answer = @answer
   (area, dip) = (@area, @dip)
-  schedule = copy @schedule
-  is_accepted = @change((edit plan) => match question {
-    :set_strip => plan.set_strip(Strip.parse(answer))
-    :add_area => plan.add_area(answer)
-    :rename_area => plan.rename_area(area, answer)
-    :fix_dip => plan.fix_dip(dip, times.parse(answer))
-    :correct_dip => plan.correct_dip(dip, times.parse(answer))
-    :finish_dip => plan.finish_dip(times.parse(answer), shown: schedule.lengths[plan.done_count])
-  })
+  is_accepted = match question {
+    :set_strip => @change((edit plan) => plan.set_strip(Strip.parse(answer)))
+    :add_area => @change((edit plan) => plan.add_area(answer))
+    :rename_area => @change((edit plan) => plan.rename_area(area, answer))
+    :fix_dip => @change((edit plan) => plan.fix_dip(dip, times.parse(answer)))
+    :correct_dip => @change((edit plan) => plan.correct_dip(dip, times.parse(answer)))
+    :finish_dip => @finish_dip_as_typed()
+  }
 
   if not is_accepted { return }
 

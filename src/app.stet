@@ -200,7 +200,7 @@ pub fn App.lay_out(edit self) {
 }
 
 // The length of the first dip that isn't done.
-fn App.next_length(self) -> Int { @schedule.lengths[@schedule.plan.done_count] }
+fn App.next_length(self) -> Int { @schedule.lengths[@schedule.plan.done_count()] }
 
 // A dip of no time needs no timer.
 pub fn App.start_dip(edit self, now: Moment) {

@@ -62,13 +62,17 @@ fn done_section(app: App) {
 // The warnings follow the steps. Each dip has a list of its own, so that it starts at the top.
 fn step_list(app: App, steps: [Text]) {
   warning_count_line(app, hint: if steps.is_empty() { "" } else { "(after the steps)" })
-  ui.scroll_list("steps {app.schedule.plan.done_count}", steps.size + app.warnings.size, index => {
-    if index < steps.size {
-      ui.text(steps[index])
-    } else {
-      ui.text("! {app.warnings[index - steps.size]}", style: Style { color: :red })
-    }
-  })
+  ui.scroll_list(
+    "steps {app.schedule.plan.done_count()}",
+    steps.size + app.warnings.size,
+    index => {
+      if index < steps.size {
+        ui.text(steps[index])
+      } else {
+        ui.text("! {app.warnings[index - steps.size]}", style: Style { color: :red })
+      }
+    },
+  )
 
   ui.separator()
 }

@@ -314,7 +314,7 @@ test "both pages list their keys at 80 by 24" {
 fn bites(desk: Desk) -> List<(Int, List<Text>)> {
   schedule = desk.app.schedule
   List.filled_by(
-    schedule.plan.done_count,
+    schedule.plan.done_count(),
     dip => (schedule.lengths[dip], names_open_in(schedule.plan, dip)),
   )
 }

@@ -1,7 +1,7 @@
 // Draws the table, which has a row for each area and a column for each dip.
 import extra/tui { Frame, Style }
 import ./app { App }
-import ./plan { Area }
+import ./plan { Area, Dip }
 import ./times { clock }
 
 const muted = Style { dim: true }
@@ -94,9 +94,9 @@ fn draw_dips(edit frame: Frame, app: App, layout: Layout, first_area: Int, end_a
 
   for dip in first..end {
     column = left + (dip - first) * width
-    mark = if plan.is_done(dip) { "✓" } else if plan.dips[dip] is :fixed(_) { "*" } else { "" }
+    length = clock(app.schedule.lengths[dip]) + mark(plan.dips[dip])
     frame.put(column, 0, "Dip {dip + 1}", Style { bold: dip == app.dip, dim: dip != app.dip })
-    frame.put(column, 1, clock(app.schedule.lengths[dip]) + mark, Style { bold: true })
+    frame.put(column, 1, length, Style { bold: true })
 
     for index in first_area..end_area {
       area = plan.areas[index]
@@ -108,6 +108,12 @@ fn draw_dips(edit frame: Frame, app: App, layout: Layout, first_area: Int, end_a
       frame.put(column, header_rows + index - first_area, cell(area, dip, count, width), style)
     }
   }
+}
+
+table mark(dip: Dip) -> Str {
+  :proposed   => ""
+  :fixed(_)   => "*"
+  :done(_, _) => "✓"
 }
 
 // A bar runs through the dips in which the area is open, from D for drawn to V for varnished.

@@ -11,7 +11,7 @@ fn expect_true_table(screen: Str, app: App) {
     dip = column.number - 1
     expect column.number == shown.columns[0].number + at
     expect column.length == lengths[dip]
-    expect column.is_done == (dip < plan.done_count)
+    expect column.is_done == (dip < plan.done_count())
     expect column.is_fixed == (plan.dips[dip] != :proposed and not column.is_done)
   }
 

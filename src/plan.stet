@@ -7,6 +7,8 @@ import ./strip { Strip }
 import ./timer { Timer }
 import ./times { Seconds }
 
+part saved_plan
+
 pub type Name = Text where is_name(it), "has to be one line of text"
 
 fn is_name(text: Str) -> Bool {
@@ -18,31 +20,49 @@ pub data Area { name: Name, tone: Size, first_dip: Size, last_dip: Size }
 
 pub fn Area.is_open_in(self, dip: Int) -> Bool { @first_dip <= dip <= @last_dip }
 
-// The program proposes a dip's length, unless she has fixed it.
-pub type Dip = proposed | fixed(Seconds)
+pub type Dip =
+  // The program chooses its length.
+  | proposed
+  // She has chosen its length.
+  | fixed(Seconds)
+  // The plate has been through it. `shown` is none if an older version of the program saved it.
+  | done(took: Seconds, shown: ShownLength?)
 
-// The length that was shown for a dip until it was done.
-pub data Intended { length: Seconds, was_proposed: Bool }
+// The length that the screen showed for a dip until it was done.
+pub data ShownLength { length: Seconds, was_proposed: Bool }
 
-// A dip may take this many seconds more than was intended without having overrun.
+// The length that the proposal has to keep, or none if that's for it to choose.
+pub fn Dip.known_length(self) -> Seconds? {
+  match self {
+    :proposed => none
+    :fixed(length) | :done(length, _) => length
+  }
+}
+
+// A dip may take this many seconds more than was shown without having overrun.
 const leeway = 5
 
 pub type Plan {
   pub readonly strip: Strip = Strip {},
   pub readonly areas: List<Area> = [],
   pub readonly dips: List<Dip> = [:proposed],
-  // This many dips are done, from the first on. So none is done while an earlier one isn't.
-  pub readonly done_count: Size = 0,
-  // One for each done dip, up to the last. The first few have none if an older program saved them.
-  pub readonly intended: List<Intended> = [],
   // This times the first dip that isn't done.
   pub readonly timer: Timer? = none,
 }
   claim @dips.size >= 1
-  // A done dip is fixed at the time that it really took.
-  claim @done_count <= @dips.size and every dip in 0..@done_count { @dips[dip] is :fixed(_) }
-  claim @intended.size <= @done_count
-  claim @timer is none or @done_count < @dips.size
+  // No dip is done while an earlier one isn't.
+  claim every later in 0..@dips.size {
+    every earlier in 0..later {
+      if @dips[later] is :done(_, _) { @dips[earlier] is :done(_, _) }
+    }
+  }
+  // Only the first few can lack the length shown.
+  claim every later in 0..@dips.size {
+    every earlier in 0..later {
+      if @dips[later] is :done(_, none) { @dips[earlier] is :done(_, none) }
+    }
+  }
+  claim @timer is none or @dips[@dips.size - 1] is not :done(_, _)
   // Every area has a tone from the strip, and lies open for at least one dip.
   claim every area in @areas {
     area.tone < @strip.patches.size and area.first_dip <= area.last_dip < @dips.size
@@ -59,14 +79,12 @@ pub type Plan {
     lay_out,
   ] { @dips == old @dips }
   // What's bitten stays bitten. The edits that are left out say what they do in their own claims.
-  claim every method except [take_back_dip, finish_dip] {
-    @done_count == old @done_count and @intended == old @intended
-  }
+  claim every method except [take_back_dip, finish_dip] { @done_count() == old @done_count() }
   claim every method except [correct_dip, take_back_dip] {
-    every dip in 0..old @done_count { dip < @dips.size and @dips[dip] == (old @dips)[dip] }
+    every dip in 0..old @done_count() { dip < @dips.size and @dips[dip] == (old @dips)[dip] }
   }
   claim every method except [rename_area] {
-    every dip in 0..old @done_count {
+    every dip in 0..old @done_count() {
       every name: Text {
         lay_open(@areas, name, dip) == lay_open(old @areas, name, dip)
       }
@@ -89,80 +107,34 @@ pub spec fn has_distinct_names(areas: [Area]) -> Bool {
   }
 }
 
-Plan is Json { is_saved = true }
-
 pub fn Plan.new() -> Plan {
   claim has_distinct_names(result.areas)
 
   Plan {}
 }
 
-spec fn is_file_of(contents: [u8], plan: Plan) -> Bool {
-  is_utf8(json.unmarked(contents)) and json.means_as_saved(json.unmarked(contents), plan)
-}
-
-pub fn Plan.to_json(self) -> Text {
-  claim is_file_of(result, self)
-
-  json.pretty(json.encode(self)) + "\n"
-}
-
-// Decoding checks the claims above, which leaves only the names.
-pub fn Plan.from_json(contents: [u8]) -> Plan {
-  claim if succeeds { has_distinct_names(result.areas) }
-
-  // What was saved reads back as it was.
-  claim every saved: Plan {
-    if is_file_of(contents, saved) and has_distinct_names(saved.areas) {
-      succeeds and result == saved
-    }
-  }
-
-  plan = json.decode_saved<Plan>(contents)
-  if repeated_name(plan.areas) is some(name) { fail Refusal.name_taken(name) }
-  plan
-}
-
-fn repeated_name(areas: [Area]) -> Text? {
-  claim (result is none) == has_distinct_names(areas)
-
-  var keys = Set<Text>()
-  for index, area in areas {
-    invariant has_distinct_names(areas[..index])
-    invariant every key: Text {
-      keys.has(key) == any done in 0..index { unicode.name_key(areas[done].name) == key }
-    }
-
-    if not keys.add(unicode.name_key(area.name)) { return Text(area.name) }
-  }
-
-  none
-}
-
 // The time that would give this area its tone.
 pub fn Plan.target(self, area: Size) -> strip.PatchTime { @strip.patches[@areas[area].tone] }
 
-pub fn Plan.is_done(self, dip: Size) -> Bool { dip < @done_count }
+pub fn Plan.is_done(self, dip: Size) -> Bool { @dips.get(dip) is some(:done(_, _)) }
 
-pub fn Plan.intended_for(self, dip: Int) -> Intended? {
-  first = @done_count - @intended.size
-  if first <= dip < @done_count { @intended[dip - first] } else { none }
+pub fn Plan.done_count(self) -> Size {
+  claim result <= @dips.size
+  claim every dip in 0..@dips.size { (@dips[dip] is :done(_, _)) == (dip < result) }
+
+  @next_dip() else @dips.size
 }
 
+// The first dip that isn't done.
+pub fn Plan.next_dip(self) -> Size? { @dips.find_where(dip => dip is not :done(_, _)) }
+
 pub fn Plan.overran(self, dip: Int) -> Bool {
-  @intended_for(dip) is some(intended)
-    and @dips[dip] is :fixed(took)
-    and took > intended.length + leeway
+  @dips.get(dip) is some(:done(took, some(shown))) and took > shown.length + leeway
 }
 
 // Whether it was a proposed dip, and is done without having overrun.
 pub fn Plan.went_as_proposed(self, dip: Int) -> Bool {
-  @intended_for(dip) is some(intended) and intended.was_proposed and not @overran(dip)
-}
-
-// The first dip that isn't done.
-pub fn Plan.next_dip(self) -> Size? {
-  if @done_count < @dips.size { @done_count } else { none }
+  @dips.get(dip) is some(:done(_, some(shown))) and shown.was_proposed and not @overran(dip)
 }
 
 // Areas keep the numbers of their tones, so a strip made with fresh acid retimes the whole plan.
@@ -236,9 +208,9 @@ fn Plan.move_area(edit self, area: Size, first_dip: Size, last_dip: Size) {
 // Fails if the move would change whether the area lay open in a done dip.
 fn Plan.check_move(self, current: Area, first_dip: Size, last_dip: Size) {
   claim succeeds
-    == every dip in 0..@done_count { current.is_open_in(dip) == (first_dip <= dip <= last_dip) }
+    == every dip in 0..@done_count() { current.is_open_in(dip) == (first_dip <= dip <= last_dip) }
 
-  for dip in 0..@done_count {
+  for dip in 0..@done_count() {
     will_be_open = first_dip <= dip <= last_dip
     if current.is_open_in(dip) and not will_be_open { fail Refusal.was_open(current.name, dip) }
     if will_be_open and not current.is_open_in(dip) { fail Refusal.was_covered(current.name, dip) }
@@ -264,42 +236,38 @@ pub fn Plan.free_dip(edit self, dip: Size) {
 // Changes the time that a done dip took. That's still judged against the same length.
 pub fn Plan.correct_dip(edit self, dip: Size, took: Seconds) {
   require @timer is none and @is_done(dip)
-  claim @dips == (old @dips).with_item_at(dip, :fixed(took))
+  claim (old @dips)[dip] is :done(_, shown)
+    and @dips == (old @dips).with_item_at(dip, :done(took, shown))
 
-  @dips[dip] = :fixed(took)
+  if @dips[dip] is :done(_, shown) { @dips[dip] = :done(took, shown) }
 }
 
 // Makes a done dip a proposed one, if it's the last that's done.
 pub fn Plan.take_back_dip(edit self, dip: Size) {
   require @timer is none and @is_done(dip)
-  claim fails == (dip + 1 < old @done_count)
+  claim fails == old @is_done(dip + 1)
   claim @dips == if succeeds { (old @dips).with_item_at(dip, :proposed) } else { old @dips }
-  claim @done_count == if succeeds { dip } else { old @done_count }
-  claim every done in 0..@done_count { @intended_for(done) == (old self).intended_for(done) }
 
-  if @is_done(dip + 1) { fail Refusal.not_last_done(@done_count - 1) }
-  @done_count = dip
-  _ = @intended.pop()
+  if @is_done(dip + 1) { fail Refusal.not_last_done(@done_count() - 1) }
   @dips[dip] = :proposed
 }
 
 // Makes the next dip done, at the time that it really took in place of the one that was shown.
-pub fn Plan.finish_dip(edit self, length: Seconds, shown: Seconds) {
-  require @done_count < @dips.size
-  claim @dips == (old @dips).with_item_at(old @done_count, :fixed(length))
-  claim @done_count == old @done_count + 1
-  claim @intended
-    == old @intended
-      + [Intended { length: shown, was_proposed: (old @dips)[old @done_count] is :proposed }]
+pub fn Plan.finish_dip(edit self, took: Seconds, shown: Seconds) {
+  require @next_dip() is not none
+  spec next = old @done_count()
+  claim @dips == (old @dips).with_item_at(next, :done(took, ShownLength {
+    length: shown,
+    was_proposed: (old @dips)[next] is :proposed,
+  }))
 
-  @intended.push(Intended { length: shown, was_proposed: @dips[@done_count] is :proposed })
-  @dips[@done_count] = :fixed(length)
-  @done_count += 1
+  dip = @done_count()
+  @dips[dip] = :done(took, ShownLength { length: shown, was_proposed: @dips[dip] is :proposed })
   @timer = none
 }
 
 pub fn Plan.set_timer(edit self, timer: Timer?) {
-  require @done_count < @dips.size
+  require @next_dip() is not none
 
   @timer = timer
 }
@@ -314,7 +282,7 @@ pub fn Plan.add_dip_after(edit self, dip: Size) {
       old @dips
     }
 
-  claim fails == (dip + 1 < old @done_count)
+  claim fails == old @is_done(dip + 1)
 
   if @is_done(dip + 1) { fail Refusal.before_done(dip + 1) }
   @dips.insert(dip + 1, :proposed)
@@ -364,7 +332,7 @@ pub fn Plan.lay_out(edit self) {
 
   // Her lengths stay, and all of the others are proposed.
   claim every dip, length in old @dips {
-    if length is :fixed(_) { dip < @dips.size and @dips[dip] == length }
+    if length is not :proposed { dip < @dips.size and @dips[dip] == length }
   }
 
   claim every dip, length in @dips { length is :proposed or (old @dips).get(dip) == length }

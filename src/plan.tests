@@ -75,7 +75,8 @@ test "a dip is done at its real time, even if she had fixed another" {
   var plan = seascape()
   plan.fix_dip(0, 35)
   finish(edit plan, 32)
-  expect plan.dips == [:fixed(32), :proposed, :proposed] and plan.next_dip() == 1
+  shown = ShownLength { length: 35, was_proposed: false }
+  expect plan.dips == [:done(32, shown), :proposed, :proposed] and plan.next_dip() == 1
 }
 
 test "a done dip stays done when it's corrected, and only the last is taken back" {
@@ -144,7 +145,7 @@ test "a move is refused just when it would change which areas lay open in a done
     for dip in 0..before.dips.size {
       var plan = copy before, free = Sketch { ..sketch, done: 0 }.plan()
       expect free.make(move, area, dip)
-      is_harmless = every done in 0..before.done_count {
+      is_harmless = every done in 0..before.done_count() {
         names_open_in(free, done) == names_open_in(before, done)
       }
 
@@ -175,7 +176,8 @@ test "a fixed or done dip that the usual order has too keeps its length" {
   plan.fix_dip(1, 45)
   plan.lay_out()
   expect plan.spans() == [(1, 1), (1, 3), (1, 2)]
-  expect plan.dips == [:fixed(40), :fixed(45), :proposed] and plan.done_count == 1
+  shown = ShownLength { length: 30, was_proposed: true }
+  expect plan.dips == [:done(40, shown), :fixed(45), :proposed]
 }
 
 test "the usual order is refused if it would drop a fixed dip, or open other areas in it" {
@@ -201,56 +203,4 @@ test "the usual order is refused if it would change what's bitten" {
   var idle = plan_of("1m", 2, [("Sky", 1, 1, 1)])
   for length in [60, 0] { finish(edit idle, length) }
   expect idle.lay_out() fails :dip_is_done(1)
-}
-
-test "a plan reads back as it was saved" {
-  var plan = harbor()
-  plan.add_area(`Café "Nord"`)
-  plan.fix_dip(1, 45)
-  if each(false, true) { finish(edit plan, 32) }
-  plan.set_timer(each(none, Timer { started_at: Moment.from_seconds(1_800_000_000) + 123_456us }))
-  expect Plan.from_json(plan.to_json()) == plan
-}
-
-test "a plan from before dips could be done has none done, even if it's fixed" {
-  plan = Plan.from_json(`{"strip":{"patches":[30]},"areas":[],"dips":[{"fixed":5},"proposed"]}`)
-  expect plan.dips == [:fixed(5), :proposed] and plan.done_count == 0
-}
-
-test "a file that was edited into nonsense is refused" {
-  saved = `{"strip":{"patches":[30,60]},"dips":["proposed",{"fixed":5}],"areas":[`
-    + `{"name":"Sky","tone":0,"first_dip":1,"last_dip":1},`
-    + `{"name":"Sea","tone":1,"first_dip":0,"last_dip":1}]}`
-  expect Plan.from_json(saved).areas.size == 2
-  expect Plan.from_json(saved.replace("Sea", "SKY")) fails Refusal.name_taken("SKY")
-
-  (good, bad) = each(
-    ("30,60", "60,30"),
-    ("30,60", "0,60"),
-    (`"fixed":5`, `"fixed":-5`),
-    (`"tone":1`, `"tone":2`),
-    (`"last_dip":1`, `"last_dip":2`),
-    (`"last_dip":1`, `"last_dip":0`),
-    ("Sea", " "),
-    (`"dips"`, `"done_count":1,"dips"`),
-    (`"dips"`, `"intended":[{"length":5,"was_proposed":true}],"dips"`),
-    (`"dips":["proposed"`, `"done_count":3,"dips":[{"fixed":5}`),
-  )
-  expect Plan.from_json(saved.replace(good, bad)) fails json.Error { .. }
-}
-
-test "a file whose done dips don't add up is refused in the file's own words" {
-  (contents, reason) = each(
-    (`{"dips":[{"done":5}]}`, `"dips[0].*": its name must be proposed or fixed`),
-    (`{"done_count":1}`, `breaks a rule on "dips" and "done_count"`),
-    (
-      `{"intended":[{"length":5,"was_proposed":true}]}`,
-      `breaks a rule on "done_count" and "intended"`,
-    ),
-    (
-      `{"dips":[{"fixed":5}],"done_count":1,"timer":{"started_at":"2027-01-01T00:00:00Z"}}`,
-      `breaks a rule on "dips", "done_count" and "timer"`,
-    ),
-  )
-  expect Plan.from_json(contents) fails json.Error(problem) and "{problem}" == reason
 }

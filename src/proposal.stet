@@ -24,7 +24,7 @@ pub spec fn is_overbitten(plan: Plan, area: Area) -> Bool {
 // area has overrun, or the area has no proposed dip left.
 spec fn time_against(plan: Plan, area: Area, dip: Int) -> Int {
   if not 0 <= dip < plan.dips.size { return 0 }
-  :fixed(length) = plan.dips[dip] else return 0
+  length = plan.dips[dip].known_length() else return 0
   counts = not plan.went_as_proposed(dip)
     or (any later in dip + 1..=area.last_dip { plan.overran(later) })
     or not has_proposed_dip(plan, area)
@@ -41,7 +41,7 @@ pub spec fn meets_targets(plan: Plan, lengths: [Int]) -> Bool {
   lengths.size == plan.dips.size
     and every length in lengths { length >= 0 }
     and every dip in 0..plan.dips.size {
-      if plan.dips[dip] is :fixed(length) { lengths[dip] == length }
+      if plan.dips[dip].known_length() is some(length) { lengths[dip] == length }
     }
     and every area in plan.areas {
       is_overbitten(plan, area)
@@ -55,7 +55,7 @@ pub fn dip_lengths(plan: Plan) -> List<Int> {
   claim result.size == plan.dips.size
   claim every length in result { length >= 0 }
   claim every dip in 0..plan.dips.size {
-    if plan.dips[dip] is :fixed(length) { result[dip] == length }
+    if plan.dips[dip].known_length() is some(length) { result[dip] == length }
   }
 
   // If any lengths would give every area that isn't overbitten its target, these do.
@@ -106,7 +106,7 @@ pub fn dip_lengths(plan: Plan) -> List<Int> {
   }
 
   lengths = List.filled_by(plan.dips.size, dip => match plan.dips[dip] {
-    :fixed(length) => Int(length)
+    :fixed(length) | :done(length, _) => Int(length)
     :proposed => bounds.least(dip, dip + 1)
   })
 
@@ -133,7 +133,7 @@ fn is_past_saving(plan: Plan, area: Area) -> Bool {
       == (not has_proposed_dip(plan, area)
         or any later in dip..=area.last_dip { plan.overran(later) })
 
-    :fixed(length) = plan.dips[dip] else continue
+    length = plan.dips[dip].known_length() else continue
     if counts_all or not plan.went_as_proposed(dip) { total += length }
     if plan.overran(dip) { counts_all = true }
   }
@@ -163,7 +163,7 @@ fn Bounds.new(plan: Plan) -> Bounds {
     }
 
     invariant every done in 0..dip {
-      if plan.dips[done] is :fixed(length) {
+      if plan.dips[done].known_length() is some(length) {
         earliest[done + 1] - earliest[done] == length and latest[done + 1] - latest[done] == length
       }
     }
@@ -188,12 +188,15 @@ fn Bounds.new(plan: Plan) -> Bounds {
 // A dip that's longer than every open area's target would help none of them.
 fn length_range(plan: Plan, dip: Size) -> (Int, Int) {
   claim 0 <= result.0 <= result.1
-  claim if plan.dips[dip] is :fixed(length) { result.0 == length and result.1 == length }
+  claim if plan.dips[dip].known_length() is some(length) {
+    result.0 == length and result.1 == length
+  }
+
   claim every timing: Timing {
     if is_exact(timing, plan) { result.0 <= time_between(timing, dip, dip + 1) <= result.1 }
   }
 
-  if plan.dips[dip] is :fixed(length) { return (length, length) }
+  if plan.dips[dip].known_length() is some(length) { return (length, length) }
   var longest = 0
   for index, area in plan.areas {
     invariant longest >= 0 and every done in plan.areas[..index] {

@@ -157,7 +157,8 @@ fn time_of(area: Area, lengths: [Int]) -> Int { lengths[area.first_dip..area.las
 
 // The areas that get too much even if no proposed dip has any time.
 fn past_saving(plan: Plan) -> List<Area> {
-  shortest = plan.dips.map(dip => if dip is :fixed(length) { Int(length) } else { 0 })
+  shortest =
+    plan.dips.map(dip => if dip is :fixed(length) | :done(length, _) { Int(length) } else { 0 })
   plan.areas.filter(area => time_of(area, shortest) > plan.strip.patches[area.tone])
 }
 
@@ -180,7 +181,7 @@ fn all_lengths(plan: Plan, longest: Int) -> List<List<Int>> {
   var found: List<List<Int>> = [[]]
   for dip in plan.dips {
     choices = match dip {
-      :fixed(length) => List.filled(1, Int(length))
+      :fixed(length) | :done(length, _) => List.filled(1, Int(length))
       :proposed => List.filled_by(longest + 1, length => length)
     }
 

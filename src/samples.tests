@@ -21,7 +21,7 @@ pub fn plan_of(patches: Str, dip_count: Size, areas: [(Str, Int, Int, Int)]) -> 
 
 // Makes the next dip done at this time, as the bath page would.
 pub fn finish(edit plan: Plan, length: Int) {
-  shown = proposal.dip_lengths(plan)[plan.done_count]
+  shown = proposal.dip_lengths(plan)[plan.done_count()]
   plan.finish_dip(length, shown)
 }
 
@@ -95,7 +95,7 @@ pub fn Sketch.plan(self) -> Plan {
   for dip, length in @dips {
     seconds = length else continue
     built.fix_dip(dip, seconds)
-    if dip == built.done_count and dip < @done { built.finish_dip(seconds, shown: seconds) }
+    if dip == built.done_count() and dip < @done { built.finish_dip(seconds, shown: seconds) }
   }
 
   built

@@ -13,7 +13,7 @@ pub type Schedule {
   claim @lengths.size == @plan.dips.size and @times.size == @plan.areas.size
   claim every length in @lengths { length >= 0 }
   claim every dip in 0..@lengths.size {
-    if @plan.dips[dip] is :fixed(length) { @lengths[dip] == length }
+    if @plan.dips[dip].known_length() is some(length) { @lengths[dip] == length }
   }
   claim every index in 0..@times.size { @times[index] == open_time(@plan.areas[index], @lengths) }
   // If any lengths would give every area that isn't overbitten its target, each of those gets it.

@@ -312,14 +312,16 @@ fn by_hand(plan: Plan) -> Plan {
 fn after_laying_out(plan: Plan) -> Plan? {
   var usual = by_hand(plan)
   for dip, length in plan.dips {
-    :fixed(seconds) = length else continue
+    if length is :proposed { continue }
     if dip >= usual.dips.size or names_open_in(usual, dip) != names_open_in(plan, dip) {
       return none
     }
 
-    intended = plan.intended_for(dip)
-    if intended?.was_proposed != true { usual.fix_dip(dip, seconds) }
-    if intended is some(shown) { usual.finish_dip(seconds, shown.length) }
+    if length is :fixed(seconds) { usual.fix_dip(dip, seconds) }
+    if length is :done(took, some(shown)) {
+      if not shown.was_proposed { usual.fix_dip(dip, shown.length) }
+      usual.finish_dip(took, shown.length)
+    }
   }
 
   usual
@@ -378,7 +380,7 @@ test "so does o when she changes a tone partway through the usual order" (
   for dip, length in lengths.first_items(plan.dips.size) {
     seconds = length else continue
     plan.fix_dip(dip, seconds)
-    if dip == plan.done_count and dip < sketch.done { plan.finish_dip(seconds, shown: seconds) }
+    if dip == plan.done_count() and dip < sketch.done { plan.finish_dip(seconds, shown: seconds) }
   }
 
   plan.set_tone(area % plan.areas.size, tone % plan.strip.patches.size)

@@ -28,7 +28,7 @@ spec fn is_exact(timing: Timing, plan: Plan) -> Bool {
   }
     and every dip in 0..plan.dips.size {
       match plan.dips[dip] {
-        :fixed(length) => time_between(timing, dip, dip + 1) == length
+        :fixed(length) | :done(length, _) => time_between(timing, dip, dip + 1) == length
         :proposed => is_used(plan, dip) or time_between(timing, dip, dip + 1) == 0
       }
     }
@@ -91,7 +91,7 @@ spec fn holds(most: [List<Int>], from: Int, to: Int, time: Int) -> Bool {
 
 spec fn holds_fixed(most: [List<Int>], plan: Plan) -> Bool {
   most.size == plan.dips.size + 1 and every dip in 0..plan.dips.size {
-    if plan.dips[dip] is :fixed(length) { holds(most, dip, dip + 1, length) }
+    if plan.dips[dip].known_length() is some(length) { holds(most, dip, dip + 1, length) }
   }
 }
 
@@ -142,7 +142,7 @@ proof fn limiting_keeps_closed(
 // The time in the first `gap` dips, leaving out the proposed ones that aren't used.
 spec fn useful_time(plan: Plan, lengths: [Int], gap: Int) -> Int {
   if gap <= 0 { return 0 }
-  is_useful = plan.dips.get(gap - 1) is some(:fixed(_)) or is_used(plan, gap - 1)
+  is_useful = plan.dips.get(gap - 1) is some(:fixed(_) | :done(_, _)) or is_used(plan, gap - 1)
   useful_time(plan, lengths, gap - 1) + if is_useful { lengths.get(gap - 1) else 0 } else { 0 }
 }
 
@@ -194,8 +194,8 @@ pub proof fn overbitten_is_past_saving(plan: Plan, lengths: [Int]) {
 // A dip that takes the length shown doesn't change which areas are overbitten, among those that
 // still have a proposed dip.
 pub fn dip_as_shown_gives_up_nothing(plan: Plan, shown: Seconds) -> ProofOnly<Bool> {
-  require plan.done_count < plan.dips.size
-  require if plan.dips[plan.done_count] is :fixed(length) { shown == length }
+  require plan.done_count() < plan.dips.size
+  require if plan.dips[plan.done_count()] is :fixed(length) { shown == length }
   claim result
 
   var after = copy plan

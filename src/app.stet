@@ -9,6 +9,7 @@ import ./schedule { Schedule }
 import ./strip { BadStrip, Strip }
 import ./timer { Timer }
 import ./times { BadTime, Seconds }
+import ./usual_order
 
 // Each question is named for the edit of the plan that its answer makes.
 pub type Question = set_strip | add_area | rename_area | fix_dip | correct_dip | finish_dip
@@ -189,13 +190,16 @@ pub fn App.lay_out(edit self) {
     @past == old @past + [Frozen.of(old @schedule.plan)]
   }
 
-  step_count = @past.size
-  schedule = copy @schedule
-  if not @change((edit plan) => { plan = schedule.laid_out() }) { return }
-  @notice = if @past.size == step_count {
-    "The plan is already in that order."
+  usual = usual_order.lay_out(@schedule.value) catch e {
+    @notice = e.message()
+    return
+  }
+
+  if usual == @schedule.plan {
+    @notice = "The plan is already in that order."
   } else {
-    "Laid out {@schedule.plan.dips.size.with_noun("dip", "dips")}. Press u to undo."
+    @notice = "Laid out {usual.dips.size.with_noun("dip", "dips")}. Press u to undo."
+    @step_to(usual)
   }
 }
 

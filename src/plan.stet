@@ -76,7 +76,7 @@ pub type Plan {
     finish_dip,
     add_dip_after,
     remove_dip,
-    lay_out,
+    rearrange,
   ] { @dips == old @dips }
   // What's bitten stays bitten. The edits that are left out say what they do in their own claims.
   claim every method except [take_back_dip, finish_dip] { @done_count() == old @done_count() }
@@ -309,67 +309,41 @@ pub fn Plan.remove_dip(edit self, dip: Size) {
   }
 }
 
-// The usual order has a dip for each tone in use, lightest first. Every area is drawn at the start,
-// and varnished after the dip of its tone.
-pub spec fn is_usual_order(areas: [Area], dip_count: Int) -> Bool {
-  every area in areas { area.first_dip == 0 and area.last_dip < dip_count }
-    and every dip in 0..dip_count {
-      any area in areas { area.last_dip == dip }
-    }
-    and every one in areas {
-      every other in areas { (one.tone < other.tone) == (one.last_dip < other.last_dip) }
-    }
-}
-
-pub fn Plan.lay_out(edit self) {
-  require @timer is none
-  claim if succeeds { is_usual_order(@areas, @dips.size) } else { self == old self }
-  claim if not (old @areas).is_empty() and every dip in old @dips { dip is :proposed } { succeeds }
+// Moves every area at once, among a new number of dips. Each span is an area's first and last dip.
+pub fn Plan.rearrange(edit self, spans: [(Size, Size)], dip_count: Size) {
+  require @timer is none and dip_count >= 1 and spans.size == @areas.size
+  require every span in spans { span.0 <= span.1 < dip_count }
+  claim if succeeds { @dips.size == dip_count } else { self == old self }
+  claim if every dip in old @dips { dip is :proposed } { succeeds }
   claim @strip == old @strip and @areas.size == (old @areas).size
-  claim every index, area in old @areas {
-    @areas[index].name == area.name and @areas[index].tone == area.tone
+  claim if succeeds {
+    every index, area in old @areas {
+      @areas[index] == Area { ..area, first_dip: spans[index].0, last_dip: spans[index].1 }
+    }
   }
 
-  // Her lengths stay, and all of the others are proposed.
-  claim every dip, length in old @dips {
-    if length is not :proposed { dip < @dips.size and @dips[dip] == length }
-  }
+  claim keeps_lengths(old @dips, @dips)
 
-  claim every dip, length in @dips { length is :proposed or (old @dips).get(dip) == length }
-
-  if @areas.is_empty() { fail Refusal.no_areas }
-  tones = tones_in_use(@areas)
-  areas = @areas.map(area => {
-    last_dip = tones.find(area.tone) else panic("every area's tone is in use")
-    Area { ..area, first_dip: 0, last_dip }
+  moved = List.filled_by(spans.size, index => {
+    Area { ..@areas[index], first_dip: spans[index].0, last_dip: spans[index].1 }
   })
 
-  for index, area in areas { @check_move(@areas[index], area.first_dip, area.last_dip) }
+  for index, area in moved { @check_move(@areas[index], area.first_dip, area.last_dip) }
 
   // A length that's fixed or done was meant for the areas in its dip, so that dip has to stay.
   for dip, length in @dips {
-    if length is :proposed or (dip < tones.size and opens_same(@areas, areas, dip)) { continue }
+    if length is :proposed or (dip < dip_count and opens_same(@areas, moved, dip)) { continue }
     fail if @is_done(dip) { Refusal.dip_is_done(dip) } else { Refusal.dip_is_fixed(dip) }
   }
 
-  @dips = List.filled_by(tones.size, dip => if dip < @dips.size { @dips[dip] } else { :proposed })
-  @areas = areas
+  @dips = List.filled_by(dip_count, dip => if dip < @dips.size { @dips[dip] } else { :proposed })
+  @areas = moved
 }
 
-// Each tone that some area has, lightest first.
-fn tones_in_use(areas: [Area]) -> List<Size> {
-  claim every area in areas { result.has(area.tone) }
-  claim every tone in result {
-    any area in areas { area.tone == tone }
-  }
-
-  claim every later in 0..result.size {
-    every earlier in 0..later { result[earlier] < result[later] }
-  }
-
-  var tones = areas.map(area => area.tone).sorted()
-  tones.dedup()
-  tones
+// Whether each dip that was fixed or done is as it was, and all of the others are proposed.
+pub spec fn keeps_lengths(before: [Dip], after: [Dip]) -> Bool {
+  every dip, length in before { length is :proposed or after.get(dip) == length }
+    and every dip, length in after { length is :proposed or before.get(dip) == length }
 }
 
 fn opens_same(before: [Area], after: [Area], dip: Size) -> Bool {

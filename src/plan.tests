@@ -1,8 +1,4 @@
-import ./samples { Sketch, finish, harbor, names_open_in, plan_of, seascape }
-
-fn Plan.spans(self) -> List<(Int, Int)> {
-  @areas.map(area => (area.first_dip + 1, area.last_dip + 1))
-}
+import ./samples { Sketch, finish, harbor, names_open_in, seascape, spans_of }
 
 test "a new area has the lightest tone and is open throughout" {
   var plan = harbor()
@@ -42,14 +38,14 @@ test "drawing and varnishing move, and push each other along" {
   plan.draw_before(1, 1)
   plan.varnish_after(2, 1)
   plan.varnish_after(3, 0)
-  expect plan.spans() == [(2, 2), (2, 2), (1, 2), (1, 1)]
+  expect spans_of(plan) == [(2, 2), (2, 2), (1, 2), (1, 1)]
 }
 
 test "a new dip has the same areas open as the one before it" {
   var plan = harbor()
   plan.fix_dip(1, 45)
   plan.add_dip_after(1)
-  expect plan.spans() == [(1, 1), (1, 3), (1, 4), (4, 4)]
+  expect spans_of(plan) == [(1, 1), (1, 3), (1, 4), (4, 4)]
   expect plan.dips == [:proposed, :fixed(45), :proposed, :proposed]
 }
 
@@ -68,7 +64,7 @@ test "a dip stays if nothing else bites an area" {
 
   plan.remove_area(3)
   plan.remove_dip(2)
-  expect plan.spans() == [(1, 1), (1, 2), (1, 2)]
+  expect spans_of(plan) == [(1, 1), (1, 2), (1, 2)]
 }
 
 test "a dip is done at its real time, even if she had fixed another" {
@@ -107,7 +103,7 @@ test "the varnishing that follows the last done dip is still to come" {
   var plan = seascape([30, 110])
   plan.varnish_after(1, 2)
   plan.varnish_after(2, 1)
-  expect plan.spans() == [(1, 1), (1, 3), (1, 2)]
+  expect spans_of(plan) == [(1, 1), (1, 3), (1, 2)]
 }
 
 test "a new area is open from the first dip that isn't done, and needs one" {
@@ -115,7 +111,7 @@ test "a new area is open from the first dip that isn't done, and needs one" {
   expect plan.add_area("Gull") fails :all_done
   for _ in 0..2 { plan.add_dip_after(2) }
   plan.add_area("Gull")
-  expect plan.spans() == [(1, 1), (1, 2), (1, 5), (4, 5)]
+  expect spans_of(plan) == [(1, 1), (1, 2), (1, 5), (4, 5)]
 
   // This would push its drawing along.
   expect plan.varnish_after(3, 2) fails :was_covered("Gull", 2)
@@ -153,54 +149,4 @@ test "a move is refused just when it would change which areas lay open in a done
       expect plan.areas == if is_harmless { free.areas } else { before.areas }
     }
   }
-}
-
-test "the usual order has a dip for each tone in use, and every area is drawn at the start" {
-  var plan = harbor()
-  for _ in 0..each(0, 3) { plan.add_dip_after(0) }
-  plan.lay_out()
-  expect plan.spans() == [(1, 1), (1, 2), (1, 3), (1, 2)]
-  expect plan.dips == [:proposed, :proposed, :proposed]
-}
-
-test "the usual order needs an area" {
-  var plan = plan_of("1m", 2, [])
-  expect plan.lay_out() fails :no_areas
-  expect plan.dips.size == 2
-}
-
-test "a fixed or done dip that the usual order has too keeps its length" {
-  var plan = seascape([40])
-  plan.set_tone(1, 3)
-  plan.set_tone(2, 1)
-  plan.fix_dip(1, 45)
-  plan.lay_out()
-  expect plan.spans() == [(1, 1), (1, 3), (1, 2)]
-  shown = ShownLength { length: 30, was_proposed: true }
-  expect plan.dips == [:done(40, shown), :fixed(45), :proposed]
-}
-
-test "the usual order is refused if it would drop a fixed dip, or open other areas in it" {
-  var plan = harbor()
-  plan.add_dip_after(2)
-  dip = each(0..4)
-  plan.fix_dip(dip, 45)
-  before = copy plan
-  expect plan.lay_out() fails :dip_is_fixed(refused) and refused == dip
-  expect plan == before
-}
-
-test "the usual order is refused if it would change what's bitten" {
-  var late = seascape([30]), paler = seascape([30, 90]), darker = seascape([30, 90])
-  late.add_area("Gull")
-  expect late.lay_out() fails :was_covered("Gull", 0)
-  paler.set_tone(1, 0)
-  expect paler.lay_out() fails :was_open("Sea", 1)
-  darker.set_tone(0, 3)
-  expect darker.lay_out() fails :was_covered("Sky", 1)
-
-  // Nothing lay open in dip 2, but it's done all the same.
-  var idle = plan_of("1m", 2, [("Sky", 1, 1, 1)])
-  for length in [60, 0] { finish(edit idle, length) }
-  expect idle.lay_out() fails :dip_is_done(1)
 }

@@ -1,9 +1,6 @@
 // A plan with a length for each dip, and the time that this gives each area.
-import ./plan { Area, Plan, is_usual_order }
+import ./plan { Area, Plan }
 import ./proposal
-import ./refusal { Refusal }
-
-part proofs/schedule
 
 pub type Schedule {
   pub readonly plan: Plan,
@@ -58,24 +55,3 @@ fn time_in_bath(area: Area, lengths: [Int]) -> Int {
 
 // How much longer than its target an area is bitten. It's negative if the area falls short.
 pub fn Schedule.miss(self, area: Size) -> Int { @times[area] - @plan.target(area) }
-
-// The plan in the usual order. A fixed or done dip that this keeps may no longer suit its areas, so
-// it's refused if any of them would lose by it.
-pub fn Schedule.laid_out(self) -> Plan {
-  claim if succeeds {
-    every area in 0..@times.size { Schedule.new(result).miss(area).abs() <= @miss(area).abs() }
-  }
-
-  spec is_free = every dip in @plan.dips { dip is :proposed }
-  claim if is_free and not @plan.areas.is_empty() { succeeds }
-
-  var usual = copy @plan
-  usual.lay_out()
-  after = Schedule.new(usual)
-  proof if is_free { usual_order_is_exact(after) }
-  for index, area in usual.areas {
-    if after.miss(index).abs() > @miss(index).abs() { fail Refusal.further_from_target(area.name) }
-  }
-
-  usual
-}

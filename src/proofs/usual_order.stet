@@ -1,6 +1,6 @@
 // Why the usual order can meet every target if no length is fixed: each dip makes up the difference
 // between its tone's time and that of the tone before.
-part of schedule
+part of usual_order
 
 // The target of the areas that are varnished after this dip, or 0 if there are none.
 spec fn target_after(plan: Plan, dip: Int) -> Int {

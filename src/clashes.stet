@@ -1,7 +1,7 @@
 // Finds and names the areas that would print in the wrong order, or far from their own tones.
 import ./plan { Area }
 import ./schedule { Schedule }
-import ./proofs/joining { is_list_of, joined_has_each, joined_is_list, keeps_parts }
+import ./proofs/joining { is_list_of, joined_is_list }
 import ./times
 
 // An area that's meant to be darker than some others, but gets less time than they do, or the same.
@@ -62,12 +62,6 @@ fn lighter_than(schedule: Schedule, darker: Size, is_tie: Bool) -> List<Size> {
   found
 }
 
-// Whether the warning begins with the darker area's name, and goes on to give the lighter one's.
-pub spec fn names_both(warning: [u8], darker: [u8], lighter: [u8]) -> Bool {
-  opening = darker + " should be darker than ".bytes
-  warning.starts_with(opening) and warning[opening.size..].contains(lighter)
-}
-
 // Whether the warning names the clash's darker area, and then just its lighter ones.
 pub spec fn names_all(warning: [u8], clash: Clash, areas: [Area]) -> Bool {
   opening = name_at(areas, clash.darker).bytes + " should be darker than ".bytes
@@ -91,12 +85,16 @@ pub fn warnings(schedule: Schedule) -> List<Text> {
   claim every dark in 0..areas.size {
     every light in 0..areas.size {
       if areas[dark].tone > areas[light].tone and schedule.times[dark] <= schedule.times[light] {
-        any warning in result { names_both(warning, areas[dark].name, areas[light].name) }
+        any clash in clashes {
+          clash.darker == dark
+            and clash.lighter.has(light)
+            and any warning in result { names_all(warning, clash, areas) }
+        }
       }
     }
   }
 
-  // No other name stands in for one of them.
+  // Each clash has a sentence, which lists no other area.
   claim every clash in clashes {
     any warning in result { names_all(warning, clash, areas) }
   }
@@ -158,7 +156,6 @@ fn miss_message(schedule: Schedule, area: Size) -> Text {
 
 fn Clash.message(self, schedule: Schedule) -> Text {
   spec areas = schedule.plan.areas
-  claim every light in @lighter { names_both(result, areas[@darker].name, areas[light].name) }
   claim names_all(result, self, areas)
 
   darker = schedule.plan.areas[@darker].name
@@ -170,14 +167,11 @@ fn Clash.message(self, schedule: Schedule) -> Text {
 
 fn list_in_words(names: [Text]) -> Text {
   require not names.is_empty()
-  claim every name in names { result.contains(name) }
   claim is_list_of(result, names)
 
   last = names.size - 1
   if last == 0 { return names[0] }
   others = names[..last].join(", ")
-  proof joined_has_each(names[..last], ", ")
   proof joined_is_list(names[..last])
-  proof keeps_parts(others + " and ", names[last])
   "{others} and {names[last]}"
 }

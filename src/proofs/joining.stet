@@ -1,15 +1,4 @@
-// Joining texts loses nothing that's in them.
-
-pub proof fn keeps_parts(front: [u8], back: [u8]) {
-  claim (front + back).contains(front) and (front + back).contains(back)
-  claim every part: List<u8> {
-    if front.contains(part) { (front + back).contains(part) }
-  }
-}
-
-pub proof fn joined_has_each(parts: [[u8]], separator: [u8]) {
-  claim every part in parts { parts.join(separator).contains(part) }
-}
+// What it means for a text to list some names, and why joining them does.
 
 // Whether the text is these names and no more, with a comma or an "and" between each two. Each has
 // a place of its own, so one that's part of another can't be taken for given.

@@ -8,7 +8,7 @@ type SavedPlan {
   areas: List<Area> = [],
   dips: List<SavedDip> = [:proposed],
   done_count: Size = 0,
-  // The length shown for each done dip, up to the last. The first few may have none.
+  // The length shown for each done dip. The first few may have none.
   intended: List<ShownLength> = [],
   timer: Timer? = none,
 }
@@ -26,9 +26,16 @@ type SavedDip = proposed | fixed(Seconds)
 
 fn SavedPlan.dip(self, dip: Size) -> Dip {
   :fixed(length) = @dips[dip] else return :proposed
-  if dip >= @done_count { return :fixed(length) }
-  first_shown = @done_count - @intended.size
-  :done(length, if dip >= first_shown { @intended[dip - first_shown] } else { none })
+  if dip < @done_count {
+    :done(length, shown_for(dip, @done_count, @intended))
+  } else {
+    :fixed(length)
+  }
+}
+
+// `intended` is lined up from the end, with the last dip that's done.
+fn shown_for(dip: Size, done_count: Size, intended: [ShownLength]) -> ShownLength? {
+  intended.get(dip - (done_count - intended.size))
 }
 
 spec fn stands_for(saved: SavedPlan, plan: Plan) -> Bool {
@@ -42,9 +49,14 @@ spec fn stands_for(saved: SavedPlan, plan: Plan) -> Bool {
 fn SavedPlan.of(plan: Plan) -> SavedPlan {
   claim stands_for(result, plan)
 
+  done_count = plan.done_count()
   var intended = List<ShownLength>()
-  for dip in plan.dips {
-    if dip is :done(_, some(shown)) { intended.push(shown) }
+  for dip in 0..done_count {
+    invariant intended.size <= dip and every earlier in 0..dip {
+      plan.dips[earlier] is :done(_, shown) and shown == shown_for(earlier, dip, intended)
+    }
+
+    if plan.dips[dip] is :done(_, some(shown)) { intended.push(shown) }
   }
 
   SavedPlan {
@@ -55,7 +67,7 @@ fn SavedPlan.of(plan: Plan) -> SavedPlan {
     } else {
       :proposed
     }),
-    done_count: plan.done_count(),
+    done_count,
     intended,
     timer: plan.timer,
   }

@@ -4,8 +4,7 @@
 // a little at a time, to nothing. A range stops shrinking where the order leaves it no choice. So
 // targets that can all be met are met exactly, and areas that pull against each other share the
 // miss. Misses are measured as ratios, since 10 seconds ruin a pale tone and don't show in a dark
-// one. An area that's overbitten is past saving, so it has no range, and no say until the rest are
-// settled.
+// one. An area that's overbitten has no range, and no say until the rest are settled.
 import ./plan { Area, Plan }
 import ./times { Seconds }
 
@@ -21,7 +20,8 @@ pub spec fn is_overbitten(plan: Plan, area: Area) -> Bool {
 }
 
 // A fixed or done dip counts, unless it went as proposed. Then it counts only if a later dip of the
-// area has overrun, or the area has no proposed dip left.
+// area has overrun, or the area has no proposed dip left. That's because sharing a miss takes some
+// areas past their targets on purpose.
 spec fn time_against(plan: Plan, area: Area, dip: Int) -> Int {
   if not 0 <= dip < plan.dips.size { return 0 }
   length = plan.dips[dip].known_length() else return 0
@@ -35,7 +35,7 @@ spec fn has_proposed_dip(plan: Plan, area: Area) -> Bool {
   any dip in area.first_dip..=area.last_dip { plan.dips.get(dip) is some(:proposed) }
 }
 
-// Whether these lengths keep the ones that she fixed, and give every area its target unless it's
+// Whether these lengths keep the fixed and done ones, and give every area its target unless it's
 // overbitten.
 pub spec fn meets_targets(plan: Plan, lengths: [Int]) -> Bool {
   lengths.size == plan.dips.size
@@ -63,7 +63,7 @@ pub fn dip_lengths(plan: Plan) -> List<Int> {
     if meets_targets(plan, other) { meets_targets(plan, result) }
   }
 
-  is_given_up = plan.areas.map(area => is_past_saving(plan, area))
+  overbitten = plan.areas.map(area => is_overbitten_in_one_pass(plan, area))
   var bounds = Bounds.new(plan), slack = widest_slack
   loop {
     decreases slack
@@ -72,7 +72,7 @@ pub fn dip_lengths(plan: Plan) -> List<Int> {
     for index, area in plan.areas {
       invariant if slack == 0 and is_reachable(plan) { holds_targets(bounds.most, plan, index) }
 
-      if is_given_up[index] { continue }
+      if overbitten[index] { continue }
       target = plan.target(index)
       low = (target * 1000).ceil_div(1000 + slack)
       high = target * (1000 + slack) / 1000
@@ -91,7 +91,7 @@ pub fn dip_lengths(plan: Plan) -> List<Int> {
     // That takes no other area off its target.
     invariant if is_reachable(plan) { holds_targets(bounds.most, plan, plan.areas.size) }
 
-    if is_given_up[index] { bounds.narrow(area.first_dip, area.last_dip + 1, 0, 0) }
+    if overbitten[index] { bounds.narrow(area.first_dip, area.last_dip + 1, 0, 0) }
   }
 
   // And after them, the later dips do.
@@ -120,9 +120,8 @@ pub fn dip_lengths(plan: Plan) -> List<Int> {
   lengths
 }
 
-// Sharing a miss takes some areas past their targets on purpose. That's no reason to give up on
-// them, so long as the dips go as proposed.
-fn is_past_saving(plan: Plan, area: Area) -> Bool {
+// The code for `is_overbitten`. It's kept apart from that, so that one slip can't change both.
+fn is_overbitten_in_one_pass(plan: Plan, area: Area) -> Bool {
   claim result == is_overbitten(plan, area)
 
   var total = 0, counts_all = not plan.dips[area.first_dip..area.last_dip + 1].has(:proposed)

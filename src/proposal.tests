@@ -156,7 +156,7 @@ test "no other lengths do better, by a search of them all" (areas: [(Third, Thir
 fn time_of(area: Area, lengths: [Int]) -> Int { lengths[area.first_dip..area.last_dip + 1].sum() }
 
 // The areas that get too much even if no proposed dip has any time.
-fn past_saving(plan: Plan) -> List<Area> {
+fn overbitten_areas(plan: Plan) -> List<Area> {
   shortest =
     plan.dips.map(dip => if dip is :fixed(length) | :done(length, _) { Int(length) } else { 0 })
   plan.areas.filter(area => time_of(area, shortest) > plan.strip.patches[area.tone])
@@ -164,12 +164,12 @@ fn past_saving(plan: Plan) -> List<Area> {
 
 test "the other areas get what they would if the overbitten ones weren't there" (sketch: Sketch) {
   plan = sketch.plan()
-  spoiled = past_saving(plan)
+  overbitten = overbitten_areas(plan)
 
   // An area can't be removed from a done dip, so here those are only fixed.
   var without = Sketch { ..sketch, done: 0 }.plan()
   for index, area in reverse plan.areas {
-    if spoiled.has(area) { without.remove_area(index) }
+    if overbitten.has(area) { without.remove_area(index) }
   }
 
   (ours, theirs) = (dip_lengths(plan), dip_lengths(without))
@@ -208,15 +208,15 @@ test "overbitten areas get the least that's left, and then later dips do, by a s
 
   for (dip, length) in fixed { plan.fix_dip(dip, length) }
 
-  spoiled = past_saving(plan)
-  rest = plan.areas.filter(area => not spoiled.has(area))
+  overbitten = overbitten_areas(plan)
+  rest = plan.areas.filter(area => not overbitten.has(area))
   ours = dip_lengths(plan)
   for other in all_lengths(plan, 9) {
     if rest.any(area => time_of(area, other) != time_of(area, ours)) { continue }
 
     // One overbitten area can get less only if another gets more.
-    if spoiled.any(area => time_of(area, other) > time_of(area, ours)) { continue }
-    expect spoiled.all(area => time_of(area, other) == time_of(area, ours))
+    if overbitten.any(area => time_of(area, other) > time_of(area, ours)) { continue }
+    expect overbitten.all(area => time_of(area, other) == time_of(area, ours))
     expect ours.reversed() <= other.reversed()
   }
 }

@@ -266,7 +266,7 @@ test "o is refused if it would change what's bitten, and isn't then a step of un
   expect desk.app.schedule.plan == seascape([30, 110])
 }
 
-test "o is refused if keeping a done dip would spoil an area, and isn't then a step of undo" {
+test "o is refused if keeping a done dip would take an area off its target, and isn't then a step of undo" {
   var desk = Desk.new(seascape([30]))
   screen = desk.press(each("3", "4") + "o")
   expect shows(screen, "That order would take Sea further from its target.")
@@ -274,7 +274,7 @@ test "o is refused if keeping a done dip would spoil an area, and isn't then a s
   expect shows(desk.press("u"), "> Sky 1") and desk.app.schedule.plan == seascape([30])
 }
 
-test "o is refused if keeping her fixed lengths would spoil an area" {
+test "o is refused if keeping her fixed lengths would take an area off its target" {
   var desk = Desk.new(seascape())
   _ = desk.press("f0:30\r{right}f2:30\r{down}4")
   before = copy desk.app.schedule.plan
@@ -282,7 +282,7 @@ test "o is refused if keeping her fixed lengths would spoil an area" {
   expect desk.app.schedule.plan == before and before.dips.size == 3
 }
 
-test "o names the uppermost area that it would spoil, even by a second" {
+test "o names the uppermost area that it would take off its target, even by a second" {
   areas = [("Sky", 1, 1, 1), ("Hull", 4, 1, 3), ("Boat", 4, 1, 3)]
   var desk = Desk.new(plan_of("30s 1m 2m 4m", 3, areas))
   screen = desk.press("f0:30\r{right}f3:29\ro")
@@ -335,7 +335,7 @@ fn distances(plan: Plan) -> List<Int> {
   })
 }
 
-fn first_spoiled(before: Plan, after: Plan) -> Text? {
+fn first_further_from_target(before: Plan, after: Plan) -> Text? {
   (was, now) = (distances(before), distances(after))
   for index, area in before.areas {
     if now[index] > was[index] { return Text(area.name) }
@@ -348,9 +348,9 @@ fn expect_o_and_undo(before: Plan) {
   var desk = Desk.new(before)
   screen = desk.press("o")
   expected = after_laying_out(before)
-  spoiled = first_spoiled(before, expected else before)
-  expect desk.app.schedule.plan == if spoiled is none { expected else before } else { before }
-  if spoiled is some(name) {
+  further = first_further_from_target(before, expected else before)
+  expect desk.app.schedule.plan == if further is none { expected else before } else { before }
+  if further is some(name) {
     expect shows(screen, "That order would take {name} further from its target.")
   }
 

@@ -14,7 +14,7 @@ spec fn time_between(timing: Timing, from: Int, to: Int) -> Int {
   (timing.gaps.get(to) else 0) - (timing.gaps.get(from) else 0)
 }
 
-// Whether the dip bites an area that can still be saved.
+// Whether the dip bites an area that isn't overbitten.
 spec fn is_used(plan: Plan, dip: Int) -> Bool {
   any area in plan.areas {
     area.first_dip <= dip <= area.last_dip and not is_overbitten(plan, area)
@@ -179,9 +179,9 @@ proof fn settled_lengths_meet_targets(most: [List<Int>], plan: Plan, lengths: [I
   }
 }
 
-// Only an area that's past saving is given up on. So if some lengths meet every target, no area is
-// overbitten, and the proposal meets them all too.
-pub proof fn overbitten_is_past_saving(plan: Plan, lengths: [Int]) {
+// An overbitten area gets too much whatever is proposed. So if some lengths meet every target, no
+// area is overbitten, and the proposal meets them all too.
+pub proof fn overbitten_gets_too_much(plan: Plan, lengths: [Int]) {
   require meets_targets(plan, lengths)
 
   claim every area in plan.areas {
@@ -193,8 +193,11 @@ pub proof fn overbitten_is_past_saving(plan: Plan, lengths: [Int]) {
 
 // A dip that takes the length shown doesn't change which areas are overbitten, among those that
 // still have a proposed dip.
-pub fn dip_as_shown_gives_up_nothing(plan: Plan, shown: Seconds) -> ProofOnly<Bool> {
-  require plan.done_count() < plan.dips.size
+//
+// This can't be a `proof fn` like the others, since it calls `finish_dip`, which edits a plan. So
+// it's code that nothing calls, and its result is `ProofOnly` because that uses spec functions.
+pub fn dip_as_shown_overbites_nothing(plan: Plan, shown: Seconds) -> ProofOnly<Bool> {
+  require plan.next_dip() is not none
   require if plan.dips[plan.done_count()] is :fixed(length) { shown == length }
   claim result
 

@@ -1,5 +1,5 @@
 import ./reading { follow }
-import ./samples { Sketch, finish, harbor, plan_of, seascape }
+import ./samples { Sketch, finish, harbor, lettered_plan, plan_of, seascape }
 
 test "the checklist has each step in order, and the totals" {
   expect text(Schedule.new(harbor())) == """
@@ -81,21 +81,17 @@ test "someone who follows the page gets the schedule's times" (
   areas: List<(Place, Place, Place)>,
   fixed: [u8?; 5],
 ) {
-  var plan = plan_of("10s 45s 1m 150s 10m", 5, [])
-  for index, (tone, first, last) in areas {
-    plan.add_area("Area {index}")
-    plan.set_tone(index, tone - 1)
-    plan.draw_before(index, first - 1)
-    plan.varnish_after(index, last - 1)
-  }
-
+  rows = areas.map(((tone, one_end, other_end)) => (Int(tone), Int(one_end), Int(other_end)))
+  var plan = lettered_plan("10s 45s 1m 150s 10m", 5, rows)
   for dip, length in fixed {
     if length is some(seconds) { plan.fix_dip(dip, seconds) }
   }
 
   schedule = Schedule.new(plan)
   expect follow(text(schedule)).entry_list().map(entry => (entry.key, entry.value)).sorted()
-    == List.filled_by(areas.size, index => ("Area {index}", schedule.times[index])).sorted()
+    == List
+      .filled_by(areas.size, index => (Text(plan.areas[index].name), schedule.times[index]))
+      .sorted()
 }
 
 test "the totals at the foot of the page are what its steps give" (sketch: Sketch) {

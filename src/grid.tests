@@ -1,6 +1,6 @@
 import ./desk { Desk, down, right, shows }
 import ./reading { read_table }
-import ./samples { Sketch, finish, harbor, valley }
+import ./samples { Sketch, finish, harbor, time_of, valley }
 
 // Every number and bar on the screen has to be that of the area and the dip that it's labeled with.
 fn expect_true_table(screen: Str, app: App) {
@@ -27,7 +27,7 @@ fn expect_true_table(screen: Str, app: App) {
     area = plan.areas[top + below]
     expect row.name == area.name and row.is_selected == (top + below == app.area)
     expect row.tone == area.tone + 1 and row.target == plan.strip.patches[area.tone]
-    expect row.gets == lengths[area.first_dip..area.last_dip + 1].sum()
+    expect row.gets == time_of(area, lengths)
     for at, bar in row.bars {
       dip = shown.columns[at].number - 1
       expect bar.contains("━") == (area.first_dip <= dip <= area.last_dip)

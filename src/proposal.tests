@@ -1,5 +1,5 @@
 import random
-import ./samples { Sketch, harbor, plan_of }
+import ./samples { Sketch, harbor, lettered_plan, plan_of, time_of }
 
 test "a good order gets exact lengths" { expect dip_lengths(harbor()) == [30, 90, 120] }
 
@@ -77,27 +77,25 @@ type Length = Int where 0 <= it <= 3600
 
 // Gives each span of dips the target that these lengths would meet, and expects it to be met.
 fn expect_exact(lengths: [Int], is_fixed: [Bool], ends: [(Int, Int)]) {
-  spans = ends
-    .map(((a, b)) => (min(a, b), max(a, b) + 1))
-    .filter(((from, to)) => lengths[from..to].any(length => length > 0))
-  if spans.is_empty() { return }
+  // These have no tones yet, and any that these lengths don't bite can't have one.
+  spans = lettered_plan("1s", lengths.size, ends.map(((a, b)) => (1, a + 1, b + 1))).areas
+  bitten = spans.filter(area => time_of(area, lengths) > 0)
+  if bitten.is_empty() { return }
 
-  targets = spans.map(((from, to)) => lengths[from..to].sum())
+  targets = bitten.map(area => time_of(area, lengths))
   patches = Set.of(targets).keys().sorted()
-  var plan = plan_of(patches.map(time => "{time}s").join(" "), lengths.size, [])
-  for index, (from, to) in spans {
-    plan.add_area("{index}")
-    plan.set_tone(index, patches.find(targets[index]) else panic("each target has a patch"))
-    plan.draw_before(index, from)
-    plan.varnish_after(index, to - 1)
-  }
+  areas = bitten.map(area => {
+    tone = patches.find(time_of(area, lengths)) else panic("each target has a patch")
+    (tone + 1, area.first_dip + 1, area.last_dip + 1)
+  })
 
+  var plan = lettered_plan(patches.map(time => "{time}s").join(" "), lengths.size, areas)
   for dip in 0..lengths.size {
     if is_fixed[dip] { plan.fix_dip(dip, lengths[dip]) }
   }
 
   proposed = dip_lengths(plan)
-  expect spans.map(((from, to)) => proposed[from..to].sum()) == targets
+  expect plan.areas.map(area => time_of(area, proposed)) == targets
 }
 
 test "targets that some lengths meet are met exactly" (
@@ -120,8 +118,7 @@ test "they're met on a long plan with the longest times too" {
 // For each area, how many times too long or too short its time is.
 fn misses(plan: Plan, lengths: [Int]) -> List<F64> {
   List.filled_by(plan.areas.size, index => {
-    area = plan.areas[index]
-    time = F64(lengths[area.first_dip..area.last_dip + 1].sum())
+    time = F64(time_of(plan.areas[index], lengths))
     target = F64(plan.target(index))
     max(time / target, target / time)
   })
@@ -132,14 +129,7 @@ fn worst(ratios: [F64]) -> F64 { ratios.max_by(ratio => ratio) else 1.0 }
 type Third = Int where 1 <= it <= 3
 
 test "no other lengths do better, by a search of them all" (areas: [(Third, Third, Third); 4]) {
-  var plan = plan_of("2s 5s 9s", 3, [])
-  for index, (tone, a, b) in areas {
-    plan.add_area("{index}")
-    plan.set_tone(index, tone - 1)
-    plan.draw_before(index, min(a, b) - 1)
-    plan.varnish_after(index, max(a, b) - 1)
-  }
-
+  plan = lettered_plan("2s 5s 9s", 3, areas.map(((tone, a, b)) => (Int(tone), Int(a), Int(b))))
   ours = misses(plan, dip_lengths(plan))
   for code in 0..1000 {
     other = misses(plan, [code / 100, code / 10 % 10, code % 10])
@@ -152,8 +142,6 @@ test "no other lengths do better, by a search of them all" (areas: [(Third, Thir
     expect other == ours or [0, 1, 2, 3].any(index => other[index] > ours[index])
   }
 }
-
-fn time_of(area: Area, lengths: [Int]) -> Int { lengths[area.first_dip..area.last_dip + 1].sum() }
 
 // The areas that get too much even if no proposed dip has any time.
 fn overbitten_areas(plan: Plan) -> List<Area> {
@@ -198,14 +186,7 @@ test "overbitten areas get the least that's left, and then later dips do, by a s
   areas: [(Third, Quarter, Quarter); 4],
   fixed: [(Quarter, Short); 2],
 ) {
-  var plan = plan_of("2s 5s 9s", 4, [])
-  for index, (tone, a, b) in areas {
-    plan.add_area("{index}")
-    plan.set_tone(index, tone - 1)
-    plan.draw_before(index, min(a, b))
-    plan.varnish_after(index, max(a, b))
-  }
-
+  var plan = lettered_plan("2s 5s 9s", 4, areas.map(((tone, a, b)) => (Int(tone), a + 1, b + 1)))
   for (dip, length) in fixed { plan.fix_dip(dip, length) }
 
   overbitten = overbitten_areas(plan)

@@ -1,5 +1,5 @@
 // Plans for the other tests to use.
-import ./plan { Plan }
+import ./plan { Area, Plan }
 import ./proposal
 import ./strip { Strip }
 
@@ -17,6 +17,19 @@ pub fn plan_of(patches: Str, dip_count: Size, areas: [(Str, Int, Int, Int)]) -> 
   }
 
   built
+}
+
+// The same for generated areas, each of which is a tone and the two ends of its dips, in either
+// order. They're called A to Z, and then A1, B1 and so on.
+pub fn lettered_plan(patches: Str, dip_count: Size, areas: [(Int, Int, Int)]) -> Plan {
+  names = List.filled_by(areas.size, index => {
+    "{Char(u8('A' + index % 26))}{if index < 26 { "" } else { "{index / 26}" }}"
+  })
+
+  plan_of(patches, dip_count, List.filled_by(areas.size, index => {
+    (tone, one_end, other_end) = areas[index]
+    (names[index][..], tone, min(one_end, other_end), max(one_end, other_end))
+  }))
 }
 
 // Makes the next dip done at this time, as the bath page would.
@@ -68,6 +81,11 @@ pub fn valley() -> Plan {
   built
 }
 
+// The tests' own sum of an area's dips. It mustn't call the program's, which it checks.
+pub fn time_of(area: Area, lengths: [Int]) -> Int {
+  lengths[area.first_dip..area.last_dip + 1].sum()
+}
+
 // Each area's first dip and last dip, counted from 1.
 pub fn spans_of(plan: Plan) -> List<(Int, Int)> {
   plan.areas.map(area => (area.first_dip + 1, area.last_dip + 1))
@@ -86,17 +104,10 @@ type Length = Int where 0 <= it <= 7200
 pub data Sketch { dips: List<Length?>, areas: List<(Tone, Place, Place)>, done: Place }
   where 1 <= dips.size <= 14 and 1 <= areas.size <= 14
 
-// The areas are called A, B and so on.
 pub fn Sketch.plan(self) -> Plan {
-  var built = plan_of("10s 25s 45s 1m 150s 4m 10m 25m 100m", @dips.size, [])
-  for index, (tone, one_end, other_end) in @areas {
-    (a, b) = (one_end % @dips.size, other_end % @dips.size)
-    built.add_area("{Char(u8('A' + index))}")
-    built.set_tone(index, tone - 1)
-    built.draw_before(index, min(a, b))
-    built.varnish_after(index, max(a, b))
-  }
-
+  count = @dips.size
+  areas = @areas.map(((tone, a, b)) => (Int(tone), a % count + 1, b % count + 1))
+  var built = lettered_plan("10s 25s 45s 1m 150s 4m 10m 25m 100m", count, areas)
   for dip, length in @dips {
     seconds = length else continue
     built.fix_dip(dip, seconds)

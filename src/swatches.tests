@@ -1,7 +1,7 @@
 import ./desk { Desk, down }
 import ./plan { Plan }
 import ./reading { cells }
-import ./samples { Sketch, plan_of, valley }
+import ./samples { Sketch, plan_of, time_of, valley }
 
 // How bright each cell of a row is on a color screen, from 0 for black to 255 for white. Hatching
 // has to be the color of its background.
@@ -82,7 +82,7 @@ fn grays_shown(frame: Frame, app: App) -> List<(Int, Int)> {
   for swatch in swatches {
     area = plan.areas.first_where(area => area.name.starts_with(swatch.name)) else panic("no area")
     grays.push((plan.strip.patches[area.tone], swatch.target))
-    grays.push((app.schedule.lengths[area.first_dip..area.last_dip + 1].sum(), swatch.gets))
+    grays.push((time_of(area, app.schedule.lengths), swatch.gets))
   }
 
   expect swatches.any(swatch => plan.areas[app.area].name.starts_with(swatch.name))

@@ -2,7 +2,7 @@ import ./desk { Desk, down, erase_line, escape, left, right, shows, up }
 import ./plan { Plan }
 import ./proposal
 import ./reading { Miss, Pair, Warnings, read_table, read_warnings }
-import ./samples { Sketch, harbor, names_open_in, plan_of, seascape, valley }
+import ./samples { Sketch, harbor, names_open_in, plan_of, seascape, time_of, valley }
 
 test "a new plan asks for the strip, and then takes areas and their tones" {
   var desk = Desk.new(Plan.new())
@@ -331,7 +331,7 @@ fn after_laying_out(plan: Plan) -> Plan? {
 fn distances(plan: Plan) -> List<Int> {
   lengths = proposal.dip_lengths(plan)
   plan.areas.map(area => {
-    (lengths[area.first_dip..area.last_dip + 1].sum() - plan.strip.patches[area.tone]).abs()
+    (time_of(area, lengths) - plan.strip.patches[area.tone]).abs()
   })
 }
 
@@ -460,7 +460,7 @@ test "b and u do nothing on the checklist page" {
 // The pairs that have to be named, worked out from the lengths alone.
 fn pairs_out_of_order(app: App) -> List<Pair> {
   areas = app.schedule.plan.areas
-  totals = areas.map(area => app.schedule.lengths[area.first_dip..area.last_dip + 1].sum())
+  totals = areas.map(area => time_of(area, app.schedule.lengths))
   var pairs = List<Pair>()
   for is_tie in [false, true] {
     for dark, darker in areas {
@@ -480,7 +480,7 @@ fn other_large_misses(app: App, pairs: [Pair]) -> List<Miss> {
   plan = app.schedule.plan
   plan.areas.filter_map(area => {
     if pairs.any(pair => pair.darker == area.name or pair.lighter == area.name) { return none }
-    gets = app.schedule.lengths[area.first_dip..area.last_dip + 1].sum()
+    gets = time_of(area, app.schedule.lengths)
     target = plan.strip.patches[area.tone]
     if 75 * target <= 100 * gets <= 125 * target { return none }
     Miss { name: area.name, gets, target }

@@ -1,5 +1,5 @@
 import random
-import ./samples { Sketch, harbor, lettered_plan, plan_of, time_of }
+import ./samples { Sketch, finish, harbor, lettered_plan, make_dip, plan_of, shared_miss, time_of }
 
 test "a good order gets exact lengths" { expect dip_lengths(harbor()) == [30, 90, 120] }
 
@@ -143,25 +143,76 @@ test "no other lengths do better, by a search of them all" (areas: [(Third, Thir
   }
 }
 
-// The areas that get too much even if no proposed dip has any time.
+// The tests' model of which areas are overbitten, from README.md's words.
 fn overbitten_areas(plan: Plan) -> List<Area> {
-  shortest =
-    plan.dips.map(dip => if dip is :fixed(length) | :done(length, _) { Int(length) } else { 0 })
-  plan.areas.filter(area => time_of(area, shortest) > plan.strip.patches[area.tone])
+  plan.areas.filter(area => {
+    dips = plan.dips[area.first_dip..area.last_dip + 1]
+    var counted = 0, left_out = 0
+    for dip in dips {
+      match dip {
+        :proposed => {}
+        :done(took, some(shown)) if took > shown.length + 5 => {
+          counted += left_out + took
+          left_out = 0
+        }
+        :done(took, some(shown)) if shown.was_proposed => left_out += took
+        :fixed(length) | :done(length, _) => counted += length
+      }
+    }
+
+    if not dips.has(:proposed) { counted += left_out }
+    counted > plan.strip.patches[area.tone]
+  })
 }
 
-test "the other areas get what they would if the overbitten ones weren't there" (sketch: Sketch) {
-  plan = sketch.plan()
-  overbitten = overbitten_areas(plan)
+type Slip = Int where -2 <= it <= 7
+type Slips = List<Slip> where it.size <= 3
 
-  // An area can't be removed from a done dip, so here those are only fixed.
-  var without = Sketch { ..sketch, done: 0 }.plan()
-  for index, area in reverse plan.areas {
-    if overbitten.has(area) { without.remove_area(index) }
+// Finishes a dip for each slip, that many seconds later than was shown.
+fn after_slips(take plan: Plan, slips: Slips) -> Plan {
+  for slip in slips {
+    dip = plan.next_dip() else break
+    finish(edit plan, max(dip_lengths(plan)[dip] + slip, 0))
   }
 
+  plan
+}
+
+fn expect_model_agrees(plan: Plan) {
+  expect plan.areas.filter(area => is_overbitten_in_one_pass(plan, area)) == overbitten_areas(plan)
+}
+
+test "the model finds the same areas overbitten, however the dips went" (
+  sketch: Sketch,
+  slips: Slips,
+) {
+  expect_model_agrees(after_slips(sketch.plan(), slips))
+}
+
+test "it does where a dip takes an area past its target as proposed, or overruns" {
+  slips: Slips = [each(0, 5, 6), each(0, 5, 6)]
+  expect_model_agrees(after_slips(shared_miss(), slips[..each(1, 2)]))
+}
+
+fn expect_same_without_overbitten(plan: Plan) {
+  overbitten = overbitten_areas(plan)
+  rest = plan.areas.filter(area => not overbitten.has(area))
+
+  // An area can't be removed from a done dip, so this is built afresh.
+  rows = rest.map(area => (area.tone + 1, area.first_dip + 1, area.last_dip + 1))
+  var without = lettered_plan(plan.strip.as_typed(), plan.dips.size, rows)
+  for dip, length in plan.dips { make_dip(edit without, dip, like: length) }
+
   (ours, theirs) = (dip_lengths(plan), dip_lengths(without))
-  for area in without.areas { expect time_of(area, ours) == time_of(area, theirs) }
+  for area in rest { expect time_of(area, ours) == time_of(area, theirs) }
+}
+
+test "the other areas get what they would if the overbitten ones weren't there" (
+  sketch: Sketch,
+  slips: Slips,
+) {
+  expect_same_without_overbitten(sketch.plan())
+  expect_same_without_overbitten(after_slips(sketch.plan(), slips))
 }
 
 // All the lengths that keep the fixed ones, with none of the rest above `longest`.
@@ -179,16 +230,7 @@ fn all_lengths(plan: Plan, longest: Int) -> List<List<Int>> {
   found
 }
 
-type Quarter = Int where 0 <= it < 4
-type Short = Int where 0 <= it <= 12
-
-test "overbitten areas get the least that's left, and then later dips do, by a search" (
-  areas: [(Third, Quarter, Quarter); 4],
-  fixed: [(Quarter, Short); 2],
-) {
-  var plan = lettered_plan("2s 5s 9s", 4, areas.map(((tone, a, b)) => (Int(tone), a + 1, b + 1)))
-  for (dip, length) in fixed { plan.fix_dip(dip, length) }
-
+fn expect_least_for_overbitten(plan: Plan) {
   overbitten = overbitten_areas(plan)
   rest = plan.areas.filter(area => not overbitten.has(area))
   ours = dip_lengths(plan)
@@ -200,4 +242,18 @@ test "overbitten areas get the least that's left, and then later dips do, by a s
     expect overbitten.all(area => time_of(area, other) == time_of(area, ours))
     expect ours.reversed() <= other.reversed()
   }
+}
+
+type Quarter = Int where 0 <= it < 4
+type Short = Int where 0 <= it <= 12
+
+test "overbitten areas get the least that's left, and then later dips do, by a search" (
+  areas: [(Third, Quarter, Quarter); 4],
+  fixed: [(Quarter, Short); 2],
+  slips: Slips,
+) {
+  var plan = lettered_plan("2s 5s 9s", 4, areas.map(((tone, a, b)) => (Int(tone), a + 1, b + 1)))
+  for (dip, length) in fixed { plan.fix_dip(dip, length) }
+  expect_least_for_overbitten(plan)
+  expect_least_for_overbitten(after_slips(plan, slips))
 }

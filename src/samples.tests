@@ -1,5 +1,5 @@
 // Plans for the other tests to use.
-import ./plan { Area, Plan }
+import ./plan { Area, Dip, Plan }
 import ./proposal
 import ./strip { Strip }
 
@@ -36,6 +36,19 @@ pub fn lettered_plan(patches: Str, dip_count: Size, areas: [(Int, Int, Int)]) ->
 pub fn finish(edit plan: Plan, length: Int) {
   shown = proposal.dip_lengths(plan)[plan.done_count()]
   plan.finish_dip(length, shown)
+}
+
+// Fixes or finishes a proposed dip, so that it's the same as one of another plan.
+pub fn make_dip(edit plan: Plan, dip: Size, like: Dip) {
+  match like {
+    :proposed => {}
+    :fixed(length) => plan.fix_dip(dip, length)
+    :done(took, some(shown)) => {
+      if not shown.was_proposed { plan.fix_dip(dip, shown.length) }
+      plan.finish_dip(took, shown.length)
+    }
+    :done(_, none) => panic("only an older version could save that")
+  }
 }
 
 // An order that can give every area its target, with dips of 0:30, 1:30 and 2:00.

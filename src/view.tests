@@ -2,7 +2,7 @@ import ./desk { Desk, down, erase_line, escape, left, right, shows, up }
 import ./plan { Plan }
 import ./proposal
 import ./reading { Miss, Pair, Warnings, read_table, read_warnings }
-import ./samples { Sketch, harbor, names_open_in, plan_of, seascape, time_of, valley }
+import ./samples { Sketch, harbor, make_dip, names_open_in, plan_of, seascape, time_of, valley }
 
 test "a new plan asks for the strip, and then takes areas and their tones" {
   var desk = Desk.new(Plan.new())
@@ -317,11 +317,7 @@ fn after_laying_out(plan: Plan) -> Plan? {
       return none
     }
 
-    if length is :fixed(seconds) { usual.fix_dip(dip, seconds) }
-    if length is :done(took, some(shown)) {
-      if not shown.was_proposed { usual.fix_dip(dip, shown.length) }
-      usual.finish_dip(took, shown.length)
-    }
+    make_dip(edit usual, dip, like: length)
   }
 
   usual

@@ -102,7 +102,7 @@ fn edit_plan(path: Path) -> u8 {
   exit_code
 }
 
-fn main() -> u8 {
+pub fn main() -> u8 {
   options = cli.read<Options>("acid-bath") catch e { return cli.report(e) }
   edit_plan(options.folder.path()) catch e { io.report(1, "acid-bath: {e.message}") }
 }

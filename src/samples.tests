@@ -104,6 +104,8 @@ pub fn spans_of(plan: Plan) -> List<(Int, Int)> {
   plan.areas.map(area => (area.first_dip + 1, area.last_dip + 1))
 }
 
+pub fn names_in(plan: Plan) -> List<Text> { plan.areas.map(area => Text(area.name)) }
+
 pub fn names_open_in(plan: Plan, dip: Int) -> List<Text> {
   plan.areas.filter(area => area.first_dip <= dip <= area.last_dip).map(area => Text(area.name))
 }

@@ -1,4 +1,7 @@
-import ./samples { finish, harbor }
+import server/scenarios { read_file, write_file }
+import ./desk { right }
+import ./machine { leave, on_machine, open_plate, open_with, press, screen }
+import ./samples { finish, harbor, seascape, shared_miss }
 
 test "a plan reads back as it was saved" {
   var plan = harbor()
@@ -50,4 +53,47 @@ test "a file whose done dips don't add up is refused in the file's own words" {
     ),
   )
   expect Plan.from_json(contents) fails json.Error(problem) and "{problem}" == reason
+}
+
+test "done dips are still done when the plate is opened again" with scenarios {
+  on_machine(() => {
+    first = open_with(seascape())
+    press(first, "bf30s\rf1:50\r", "Dip 3 of 3")
+    expect leave(first) == 0
+
+    second = open_plate("0:30✓ 1:50✓ 1:40")
+    press(second, "f40s\r", "0:40✓ 1:50✓ 1:30")
+    press(second, "{right}p", "0:40✓ 1:20  2:00")
+  })
+}
+
+test "a done dip is judged against the same length when the plate is opened again" with scenarios {
+  on_machine(() => {
+    write_file("plate/plan.json", shared_miss().to_json())
+    first = open_plate("0:34  0:00  1:09")
+    press(first, "bf34s\r", "Dip 2 of 3")
+    expect leave(first) == 0
+
+    second = open_plate("0:34✓ 0:00  1:09")
+    expect not screen(second).contains("warning")
+    press(second, "f36s\r", "0:36✓ 0:00  1:09")
+    press(second, "f40s\r", "0:40✓ 0:20  1:00")
+    expect leave(second) == 0
+
+    press(open_plate("0:40✓ 0:20  1:00"), "f34s\r", "0:34✓ 0:00  1:09")
+  })
+}
+
+test "correcting a done dip changes just its time in plan.json" with scenarios {
+  on_machine(() => {
+    saved = `{"strip":{"patches":[30,60,120,240]},"areas":[`
+      + `{"name":"Sky","tone":0,"first_dip":0,"last_dip":1},`
+      + `{"name":"Boat","tone":3,"first_dip":0,"last_dip":1}],"dips":[{"fixed":89},"proposed"],`
+      + `"done_count":1,"intended":[{"length":84,"was_proposed":true}]}`
+    write_file("plate/plan.json", saved)
+    app = open_plate("1:29✓ 0:00")
+    press(app, "f1:30\r", "1:30✓ 2:30")
+    expect leave(app) == 0
+    expect read_file("plate/plan.json") == json.pretty(saved.replace("89", "90")) + "\n"
+  })
 }

@@ -1,4 +1,8 @@
+import server/scenarios
+import ./desk { shows, up }
+import ./machine { leave, on_machine, open_plate, press, saved_plan, screen }
 import ./plan { ShownLength }
+import ./reading { read_table }
 import ./samples { finish, harbor, plan_of, seascape, spans_of }
 
 fn laid_out(plan: Plan) -> Plan { lay_out(Schedule.new(plan)) }
@@ -45,4 +49,25 @@ test "the usual order is refused if it would change what's bitten" {
   var idle = plan_of("1m", 2, [("Sky", 1, 1, 1)])
   for length in [60, 0] { finish(edit idle, length) }
   expect laid_out(idle) fails :dip_is_done(1)
+}
+
+test "a change of tone leaves the order alone until the next o, which is saved" with scenarios {
+  on_machine(() => {
+    first = open_plate("Your test strip")
+    press(first, "30s 1m 2m 4m\raSky\raSea\r3aBoat\r4o", "Laid out 3 dips.")
+    press(first, "s", "Saved checklist.txt")
+    press(first, "{up}{up}4", "> Sky       4")
+    expect read_table(screen(first)).columns.size == 3
+    expect shows(screen(first), "Sky: draw it before dip 1, and varnish it after dip 1.")
+
+    press(first, "o", "Laid out 2 dips.")
+    expect shows(screen(first), "The saved checklist is out of date")
+    table = read_table(screen(first))
+    expect table.columns.map(column => column.length) == [120, 120]
+    expect leave(first) == 0
+
+    expect read_table(screen(open_plate("> Sky"))) == table
+    expect saved_plan()
+      == plan_of("30s 1m 2m 4m", 2, [("Sky", 4, 1, 2), ("Sea", 3, 1, 1), ("Boat", 4, 1, 2)])
+  })
 }

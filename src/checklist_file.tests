@@ -3,11 +3,24 @@ import server/scenarios {
   becomes_true, main_host, read_file, remove_file, set_disk_fault, start_command, wait, write_file,
 }
 import ./checklist
-import ./desk { down, right, up }
+import ./desk { Desk, down, right, shows, up }
 import ./machine { Exit, leave, on_machine, open_plate, open_with, press, saved_plan, screen }
 import ./reading { follow, read_table }
 import ./samples { harbor, names_in, plan_of, seascape, valley }
 import ./schedule { Schedule }
+
+test "a saved checklist is marked when the plan moves on" {
+  var desk = Desk.new(harbor())
+  expect not shows(desk.press("2"), "out of date")
+  expect shows(desk.press("s"), "Saved checklist.txt")
+  expect shows(desk.press("1"), "The saved checklist is out of date")
+  expect not shows(desk.press(each("s", "u")), "out of date")
+}
+
+test "that mark is whole on any screen that has room for it" {
+  var desk = Desk.new(harbor(), each(36..=60), 24)
+  expect shows(desk.press("s2"), "The saved checklist is out of date")
+}
 
 test "s saves the checklist, and a later run knows when it's out of date" with scenarios {
   on_machine(() => {

@@ -61,6 +61,11 @@ pub fn harbor() -> Plan {
   ])
 }
 
+// README.md's first plate before `o`, with Sky, Sea and Boat all in one dip.
+pub fn single_dip() -> Plan {
+  plan_of("30s 1m 2m 4m", 1, [("Sky", 1, 1, 1), ("Sea", 3, 1, 1), ("Boat", 4, 1, 1)])
+}
+
 // Sky, Sea and Boat are varnished in turn, after dips that are proposed as 0:30, 1:30 and 2:00. The
 // first dips are done, at these times.
 pub fn seascape(done: [Int] = []) -> Plan {

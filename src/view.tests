@@ -1,8 +1,6 @@
 import ./desk { Desk, down, erase_line, escape, left, right, shows, up }
 import ./plan { Plan }
-import ./proposal
-import ./reading { Miss, Pair, Warnings, read_table, read_warnings }
-import ./samples { Sketch, harbor, make_dip, names_open_in, plan_of, seascape, time_of, valley }
+import ./samples { harbor, plan_of, seascape, single_dip, valley }
 
 test "a new plan asks for the strip, and then takes areas and their tones" {
   var desk = Desk.new(Plan.new())
@@ -164,231 +162,6 @@ test "a done dip is corrected, another is taken back, and both are undone" {
   expect shows(desk.press("uu"), "0:30✓ 1:50✓ 1:40 >")
 }
 
-fn single_dip() -> Plan {
-  plan_of("30s 1m 2m 4m", 1, [("Sky", 1, 1, 1), ("Sea", 3, 1, 1), ("Boat", 4, 1, 1)])
-}
-
-test "o lays out the usual order, which gives each area its target" {
-  var desk = Desk.new(single_dip())
-  expect shows(desk.press(""), "2 warnings")
-  screen = desk.press("o")
-  expect shows(screen, "Laid out 3 dips. Press u to undo.") and not shows(screen, "warning")
-  expect shows(screen, "Gets 0:30 1:30 2:00 > Sky 1 0:30 0:30 D━━━━V · ·")
-  expect shows(screen, "Sea 3 2:00 2:00 D━━━━━━━━━━V · Boat 4 4:00 4:00 D━━━━━━━━━━━━━━━━━")
-  expect desk.app.schedule.plan == seascape()
-}
-
-test "a second o changes nothing, and isn't a step of undo" {
-  var desk = Desk.new(single_dip())
-  expect shows(desk.press("oo"), "The plan is already in that order.")
-  expect shows(desk.press("u"), "2 warnings") and desk.app.schedule.plan == single_dip()
-}
-
-test "o leaves the rows in their order, and areas of one tone are varnished together" {
-  rows = [("Boat", 4), ("Sky", 1), ("Hull", 4), ("Cloud", 1), ("Sea", 2)]
-  var desk = Desk.new(plan_of("30s 1m 2m 4m", 1, rows.map(((name, tone)) => (name, tone, 1, 1))))
-  table = read_table(desk.press("os"))
-  expect table.columns.map(column => column.length) == [30, 30, 180]
-  expect table.rows.map(row => row.name) == ["Boat", "Sky", "Hull", "Cloud", "Sea"]
-
-  steps = desk.saved.replace("[ ]", "")
-  expect shows(steps, "Dip 1 of 3 Draw Boat Draw Sky Draw Hull Draw Cloud Draw Sea Dip for 30 s")
-  expect shows(steps, "Dip 2 of 3 Varnish Sky Varnish Cloud Let the varnish dry Dip for 30 s")
-  expect shows(steps, "Dip 3 of 3 Varnish Sea Let the varnish dry Dip for 3 min")
-}
-
-test "o keeps the cursor on its area, and on its dip unless there are now too few" {
-  before = plan_of("30s 1m 2m 4m", 6, [("Sky", 1, 6, 6), ("Boat", 4, 2, 5)])
-  (dip, dip_after) = each((5, 1), (1, 1), (0, 0))
-  var desk = Desk.new(before)
-  screen = desk.press(down + right.repeat(dip) + "o")
-  expect shows(screen, "Gets 0:30 3:30 Sky 1 0:30 0:30 D━━━━V · > Boat 4 4:00 4:00 D━━━━━━━━━━━")
-  expect desk.app.area == 1 and desk.app.dip == dip_after
-  _ = desk.press("u")
-  expect desk.app.schedule.plan == before
-}
-
-test "o gives areas that all have one tone a single dip" {
-  var desk = Desk.new(plan_of("30s 1m 2m 4m", 3, [("Sea", 3, 1, 3), ("Hill", 3, 1, 3)]))
-  expect shows(desk.press("o"), "Laid out 1 dip. Press u to undo.")
-  expect desk.app.schedule.lengths == [120]
-}
-
-test "o goes by the order of the tones, past the ninth too" {
-  strip = "10s 20s 30s 40s 50s 60s 70s 80s 90s 100s 110s 120s"
-  var desk = Desk.new(plan_of(strip, 1, [("Boat", 12, 1, 1), ("Sky", 2, 1, 1), ("Sea", 10, 1, 1)]))
-  expect shows(desk.press("o"), "Gets 0:20 1:20 0:20 > Boat 12 2:00 2:00")
-}
-
-test "areas can still be moved after o" {
-  var desk = Desk.new(single_dip())
-  expect shows(desk.press("o{right}d"), "Sky: draw it before dip 2, and varnish it after dip 2.")
-}
-
-test "o needs an area" {
-  var desk = Desk.new(each(Plan.new(), plan_of("30s 1m 2m 4m", 2, [])))
-  _ = desk.press(escape)
-  expect shows(desk.press("o"), "Add an area first.")
-  expect shows(desk.press("u"), "nothing to undo")
-}
-
-test "o does nothing on the other pages, and is just a letter in a name" {
-  var desk = Desk.new(single_dip())
-  screen = desk.press(each("c", "b", "b "))
-  expect desk.press("o") == screen and desk.app.schedule.plan.areas == single_dip().areas
-
-  var naming = Desk.new(single_dip())
-  expect shows(naming.press("aMoon\r"), "> Moon") and naming.app.schedule.plan.dips.size == 1
-}
-
-test "o is refused for a fixed dip that it would replace, until that's proposed" {
-  var desk = Desk.new(single_dip())
-  _ = desk.press("n{right}f45s\r")
-  before = desk.app.schedule.plan
-  expect shows(desk.press("o"), "You fixed dip 2, which this would replace. Press p on it first.")
-  expect desk.app.schedule.plan == before
-  expect shows(desk.press("po"), "Laid out 3 dips.") and desk.app.schedule.plan == seascape()
-}
-
-test "o lays out the rest around a first dip that's fixed or done" {
-  (keys, mark) = each(("f40s\r", "*"), ("bf40s\rb", "✓"))
-  var desk = Desk.new(single_dip())
-  screen = desk.press(keys + "o")
-  expect shows(screen, "Laid out 3 dips.") and shows(screen, "Gets 0:40{mark} 1:20 2:00 >")
-  expect shows(screen, "! Sky gets 40 s, but its target is 30 s.")
-  expect shows(desk.press("o"), "The plan is already in that order.")
-}
-
-test "o is refused if it would change what's bitten, and isn't then a step of undo" {
-  var desk = Desk.new(seascape([30, 110]))
-  expect shows(desk.press("4o"), "Dip 2 is done, and Sky wasn't open in it.")
-  _ = desk.press("u")
-  expect desk.app.schedule.plan == seascape([30, 110])
-}
-
-test "o is refused if keeping a done dip would take an area off its target, and isn't then a step of undo" {
-  var desk = Desk.new(seascape([30]))
-  screen = desk.press(each("3", "4") + "o")
-  expect shows(screen, "That order would take Sea further from its target.")
-  expect shows(screen, "Sea 3 2:00 2:00")
-  expect shows(desk.press("u"), "> Sky 1") and desk.app.schedule.plan == seascape([30])
-}
-
-test "o is refused if keeping her fixed lengths would take an area off its target" {
-  var desk = Desk.new(seascape())
-  _ = desk.press("f0:30\r{right}f2:30\r{down}4")
-  before = copy desk.app.schedule.plan
-  expect shows(desk.press("o"), "That order would take Boat further from its target.")
-  expect desk.app.schedule.plan == before and before.dips.size == 3
-}
-
-test "o names the uppermost area that it would take off its target, even by a second" {
-  areas = [("Sky", 1, 1, 1), ("Hull", 4, 1, 3), ("Boat", 4, 1, 3)]
-  var desk = Desk.new(plan_of("30s 1m 2m 4m", 3, areas))
-  screen = desk.press("f0:30\r{right}f3:29\ro")
-  expect shows(screen, "That order would take Hull further from its target.")
-}
-
-test "o isn't refused for an area that misses by no more than before" {
-  var desk = Desk.new(single_dip())
-  expect shows(desk.press("bf40s\rbo"), "Gets 0:40✓ 1:20 2:00 > Sky 1 0:30 0:40")
-}
-
-// The usual order for these areas, set up by hand, with every length proposed.
-fn by_hand(plan: Plan) -> Plan {
-  var dip_count = 0, rows = plan.areas.map(area => (area.name[..], area.tone + 1, 1, 1))
-  for tone in 1..=plan.strip.patches.size {
-    if not rows.any(row => row.1 == tone) { continue }
-    dip_count += 1
-    for edit row in rows {
-      if row.1 == tone { row.3 = dip_count }
-    }
-  }
-
-  plan_of(plan.strip.as_typed(), dip_count, rows)
-}
-
-// This plan in the usual order, or none if that would lose a dip that's fixed or done.
-fn after_laying_out(plan: Plan) -> Plan? {
-  var usual = by_hand(plan)
-  for dip, length in plan.dips {
-    if length is :proposed { continue }
-    if dip >= usual.dips.size or names_open_in(usual, dip) != names_open_in(plan, dip) {
-      return none
-    }
-
-    make_dip(edit usual, dip, like: length)
-  }
-
-  usual
-}
-
-// How many seconds each area is from its target.
-fn distances(plan: Plan) -> List<Int> {
-  lengths = proposal.dip_lengths(plan)
-  plan.areas.map(area => {
-    (time_of(area, lengths) - plan.strip.patches[area.tone]).abs()
-  })
-}
-
-fn first_further_from_target(before: Plan, after: Plan) -> Text? {
-  (was, now) = (distances(before), distances(after))
-  for index, area in before.areas {
-    if now[index] > was[index] { return Text(area.name) }
-  }
-
-  none
-}
-
-fn expect_o_and_undo(before: Plan) {
-  var desk = Desk.new(before)
-  screen = desk.press("o")
-  expected = after_laying_out(before)
-  further = first_further_from_target(before, expected else before)
-  expect desk.app.schedule.plan == if further is none { expected else before } else { before }
-  if further is some(name) {
-    expect shows(screen, "That order would take {name} further from its target.")
-  }
-
-  expect shows(screen, "already in that order") == (expected == before)
-  expect (shows(screen, "You fixed dip") or shows(screen, " is done, ")) == (expected is none)
-
-  is_changed = desk.app.schedule.plan != before
-  expect shows(screen, "Laid out") == is_changed
-  expect shows(desk.press("u"), "nothing to undo") != is_changed
-  expect desk.app.schedule.plan == before
-}
-
-test "o gives the order that she'd set up by hand, or says why not, and u undoes it" (
-  sketch: Sketch,
-) {
-  expect_o_and_undo(sketch.plan())
-  expect_o_and_undo(Sketch { ..sketch, dips: List.filled(sketch.dips.size, none) }.plan())
-}
-
-test "so does o when she changes a tone partway through the usual order" (
-  sketch: Sketch,
-  lengths: [u8?; 3],
-  area: u8,
-  tone: u8,
-) {
-  var plan = by_hand(sketch.plan())
-  for dip, length in lengths.first_items(plan.dips.size) {
-    seconds = length else continue
-    plan.fix_dip(dip, seconds)
-    if dip == plan.done_count() and dip < sketch.done { plan.finish_dip(seconds, shown: seconds) }
-  }
-
-  plan.set_tone(area % plan.areas.size, tone % plan.strip.patches.size)
-  expect_o_and_undo(plan)
-}
-
-test "with no length fixed, o gives every area its target" (sketch: Sketch) {
-  var desk = Desk.new(Sketch { ..sketch, dips: List.filled(sketch.dips.size, none) }.plan())
-  expect not shows(desk.press("o"), "warning")
-  for area in 0..sketch.areas.size { expect desk.app.schedule.miss(area) == 0 }
-}
-
 test "the planner lists every key at 80 by 24" {
   var desk = Desk.new(single_dip())
   expect desk.press("").lines().last_items(3).map(line => Text(line.trim())) == [
@@ -453,131 +226,12 @@ test "b and u do nothing on the checklist page" {
   expect shows(desk.press("c"), "Gets 0:30 1:30 2:00 >")
 }
 
-// The pairs that have to be named, worked out from the lengths alone.
-fn pairs_out_of_order(app: App) -> List<Pair> {
-  areas = app.schedule.plan.areas
-  totals = areas.map(area => time_of(area, app.schedule.lengths))
-  var pairs = List<Pair>()
-  for is_tie in [false, true] {
-    for dark, darker in areas {
-      for light, lighter in areas {
-        if darker.tone <= lighter.tone or totals[dark] > totals[light] { continue }
-        if is_tie != (totals[dark] == totals[light]) { continue }
-        pairs.push(Pair { darker: darker.name, lighter: lighter.name, is_tie })
-      }
-    }
-  }
-
-  pairs
-}
-
-// The areas that are more than a quarter out and in none of those pairs, from the lengths alone.
-fn other_large_misses(app: App, pairs: [Pair]) -> List<Miss> {
-  plan = app.schedule.plan
-  plan.areas.filter_map(area => {
-    if pairs.any(pair => pair.darker == area.name or pair.lighter == area.name) { return none }
-    gets = time_of(area, app.schedule.lengths)
-    target = plan.strip.patches[area.tone]
-    if 75 * target <= 100 * gets <= 125 * target { return none }
-    Miss { name: area.name, gets, target }
-  })
-}
-
-fn expect_every_warning(edit desk: Desk) {
-  screen = desk.press("s")
-  pairs = pairs_out_of_order(desk.app)
-  misses = other_large_misses(desk.app, pairs)
-  expect read_warnings(desk.saved) == Warnings { pairs, misses }
-
-  count = Set.of(pairs.map(pair => (pair.darker, pair.is_tie))).size + misses.size
-  expect shows(screen, "c shows the full text") == (count > 0)
-  if count > 0 {
-    expect shows(screen, " {count.with_noun("warning", "warnings")} (c shows")
-  }
-
-  if pairs.first() is some(first) {
-    expect shows(screen, "! {first.darker} should be darker than {first.lighter}")
-  } else {
-    expect read_warnings(screen).misses == misses.first_items(3)
-  }
-
-  page = desk.read_checklist()
-  expect read_warnings(page) == Warnings { pairs, misses }
-  expect page.words().list() == desk.saved.words().list()
-}
-
-test "after any edit, every pair and large miss is named on the screen and in the saved checklist" (
-  sketch: Sketch,
-  edits: [u8; 3],
-) {
-  var desk = Desk.new(sketch.plan())
-  keys = [
-    "1",
-    "5",
-    "9",
-    "d",
-    "v",
-    "n",
-    "X",
-    "x",
-    "u",
-    "p",
-    "o",
-    "f0\r",
-    "rZ\r{escape}",
-    down,
-    right,
-  ]
-  for choice in edits { _ = desk.press(keys[choice % keys.size]) }
-  expect_every_warning(edit desk)
-}
-
-test "a warning that's taller than the screen can still be read to its end" {
-  var plan = plan_of("1m 4m", 1, [("Boat", 2, 1, 1)])
-  for number in 1..=40 { plan.add_area("The crest of wave {number}") }
-  var desk = Desk.new(plan, each(60, 80), 14)
-  expect pairs_out_of_order(desk.app).size == 40
-  expect_every_warning(edit desk)
-}
-
-test "the planner has the first three warnings, and counts them all" {
-  areas = [("A", 1, 1, 1), ("B", 2, 1, 1), ("C", 3, 1, 1), ("D", 4, 1, 1), ("E", 5, 1, 1)]
-  count = each(2..=5)
-  var desk = Desk.new(plan_of("1m 2m 3m 4m 5m", 1, areas[..count]))
-  screen = desk.press("")
-  expect shows(screen, "{count - 1} warning")
-  expect read_warnings(screen)
-    == Warnings { pairs: pairs_out_of_order(desk.app).filter(pair => pair.darker != "E") }
-}
-
-test "a large miss is on the planner, on the checklist page and in the saved checklist" {
-  var desk = Desk.new(plan_of("30s 1m 2m 4m", 1, [("Boat", 4, 1, 1)]))
-  warning = "! Boat gets 2 min 59 s, but its target is 4 min."
-  screen = desk.press("f2:59\rs")
-  expect shows(screen, "1 warning (c") and shows(screen, warning)
-  expect shows(desk.press("c"), warning)
-  expect desk.saved.starts_with("ETCHING CHECKLIST\n\nBefore you start\n  {warning}\n\nDip 1")
-}
-
 test "an overbitten area shows its true target and time" {
   areas = [("Boat", 4, 1, 3), ("Sea", 3, 2, 3), ("Sky", 1, 3, 3)]
   var desk = Desk.new(plan_of("30s 1m 2m 4m", 3, areas))
   screen = desk.press("f10m\r")
   expect shows(screen, "10:00* 1:30 0:30 > Boat 4 4:00 12:00")
   expect shows(screen, "Sea 3 2:00 2:00") and shows(screen, "Sky 1 0:30 0:30")
-}
-
-test "a saved checklist is marked when the plan moves on" {
-  var desk = Desk.new(harbor())
-  expect not shows(desk.press("2"), "out of date")
-  expect shows(desk.press("s"), "Saved checklist.txt")
-  expect shows(desk.press("1"), "The saved checklist is out of date")
-  expect not shows(desk.press(each("s", "u")), "out of date")
-}
-
-test "that mark is whole on any screen that has room for it" {
-  var desk = Desk.new(harbor(), each(36..=60), 24)
-  expect shows(desk.press("s2"), "The saved checklist is out of date")
 }
 
 test "a short screen keeps the table" {

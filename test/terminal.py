@@ -1,10 +1,14 @@
 #!/usr/bin/env python3
 """Runs the built program on a real terminal device, with a far larger plan than a plate needs.
 
-However it's stopped, and whatever is in the checklist's place, it has to save the last change and
-put the terminal back. A dip's timer has to follow the real clock through Ctrl-Z and a crash.
+It checks what the simulated machine can't show:
+- However the program is stopped, it saves the last change and puts the terminal back.
+- It does so too when checklist.txt is a folder, a named pipe or a link that can't be followed.
+- `s` doesn't lose the plan when plan.json and checklist.txt are linked to each other.
+- The plan is printed at exit when plan.json has been replaced by a named pipe.
+- A dip's timer follows the real clock through Ctrl-Z and a crash.
+- `o` lays out the whole plan, and that's saved.
 """
-import contextlib
 import fcntl
 import json
 import os
@@ -19,6 +23,7 @@ import time
 
 AREAS = 200
 DIPS = 50
+LEAVE_FULL_SCREEN = b"\x1b[?1049l"
 
 
 def write_plan(folder, first_dip="proposed"):
@@ -35,161 +40,159 @@ def write_plan(folder, first_dip="proposed"):
         json.dump({"strip": {"patches": patches}, "areas": areas, "dips": dips}, file)
 
 
-def wait_for(terminal, text):
-    """Spaces may be sent as moves of the cursor, so the text has to be one word."""
-    output = b""
-    deadline = time.monotonic() + 30
-    while text not in output:
-        assert time.monotonic() < deadline, f"it didn't show {text}, but {output[-500:]}"
-        if select.select([terminal], [], [], 0.1)[0]:
-            output += os.read(terminal, 1 << 16)
-
-
-def open_terminal():
-    terminal, device = pty.openpty()
-    fcntl.ioctl(terminal, termios.TIOCSWINSZ, struct.pack("HHHH", 24, 80, 0, 0))
-    return terminal, device
-
-
-def run(folder, at_start, after_saving, stop, exit_code):
-    """Waits for `at_start`, removes an area, presses s, and stops it once it shows `after_saving`."""
-    terminal, device = open_terminal()
-    mode = termios.tcgetattr(device)
-    child = subprocess.Popen([os.environ["PROGRAM"], folder], stdin=device, stdout=device)
-    try:
-        wait_for(terminal, at_start)
-        os.write(terminal, b"xs")
-        wait_for(terminal, after_saving)
-        if isinstance(stop, bytes):
-            os.write(terminal, stop)
-        else:
-            child.send_signal(stop)
-        wait_for(terminal, b"\x1b[?1049l")  # This leaves the full screen.
-        assert child.wait(30) == exit_code
-    finally:
-        child.kill()
-
-    assert termios.tcgetattr(device) == mode
+def saved_plan(folder):
     with open(f"{folder}/plan.json") as file:
-        assert len(json.load(file)["areas"]) == AREAS - 1
+        return json.load(file)
 
 
-def check(folder, stop, exit_code):
+class Program:
+    """The program on a terminal of its own. It's killed if it's still running after its `with`."""
+
+    def __init__(self, folder):
+        self.terminal, self.device = pty.openpty()
+        fcntl.ioctl(self.terminal, termios.TIOCSWINSZ, struct.pack("HHHH", 24, 80, 0, 0))
+        self.mode = termios.tcgetattr(self.device)
+        command = [os.environ["PROGRAM"], folder]
+
+        # Ctrl-Z may stop its whole process group, so it gets its own.
+        self.child = subprocess.Popen(
+            command, stdin=self.device, stdout=self.device, preexec_fn=os.setpgrp
+        )
+
+    def __enter__(self):
+        return self
+
+    def __exit__(self, *failure):
+        self.child.kill()
+        self.child.wait()
+
+    def wait_for(self, text):
+        """Spaces may be sent as moves of the cursor, so the text has to be one word."""
+        output = b""
+        deadline = time.monotonic() + 30
+        while text not in output:
+            assert time.monotonic() < deadline, f"it didn't show {text}, but {output[-500:]}"
+            if select.select([self.terminal], [], [], 0.1)[0]:
+                output += os.read(self.terminal, 1 << 16)
+
+    def press(self, keys, text):
+        """Returns a time before the program got the keys, and one after it showed the text."""
+        before = time.time()
+        os.write(self.terminal, keys)
+        self.wait_for(text)
+        return before, time.time()
+
+    def stop(self, how=b"q", last_text=LEAVE_FULL_SCREEN):
+        """Sends a key or a signal, and returns the exit code. The terminal has to be put back."""
+        if isinstance(how, bytes):
+            os.write(self.terminal, how)
+        else:
+            self.child.send_signal(how)
+        self.wait_for(last_text)
+        exit_code = self.child.wait(30)
+        assert termios.tcgetattr(self.device) == self.mode
+        return exit_code
+
+
+def check_exit_keeps_last_change(folder, how, exit_code):
     write_plan(folder)
-    run(folder, b"Planner", b"checklist.txt", stop, exit_code)
+    with Program(folder) as program:
+        program.wait_for(b"Planner")
+        program.press(b"xs", b"checklist.txt")
+        assert program.stop(how) == exit_code
+
+    assert len(saved_plan(folder)["areas"]) == AREAS - 1
     with open(f"{folder}/checklist.txt") as file:
         assert file.read().count("[ ] Draw ") == AREAS - 1
 
 
-def check_unreadable(folder, make_checklist):
+def check_unreadable_checklist_is_left_alone(folder, make_checklist):
     write_plan(folder)
     checklist = f"{folder}/checklist.txt"
     make_checklist(checklist)
     before = os.lstat(checklist)
-    run(folder, b"date", b"isn't", b"q", 0)  # It's out of date, and then isn't saved.
+    with Program(folder) as program:
+        program.wait_for(b"date")  # "out of date"
+        program.press(b"xs", b"isn't")  # "isn't saved"
+        assert program.stop() == 0
+
+    assert len(saved_plan(folder)["areas"]) == AREAS - 1
     assert os.path.samestat(os.lstat(checklist), before)
     assert sorted(os.listdir(folder)) == ["checklist.txt", "plan.json"]
 
 
-@contextlib.contextmanager
-def until_killed(folder):
-    terminal, device = open_terminal()
-    command = [os.environ["PROGRAM"], folder]
-
-    # Ctrl-Z may stop its whole process group, so it gets its own.
-    child = subprocess.Popen(command, stdin=device, stdout=device, preexec_fn=os.setpgrp)
-    try:
-        yield terminal, child
-    finally:
-        child.kill()
-        child.wait()
-
-
-def press(terminal, keys, text):
-    """Returns a time before the program got the keys, and one after."""
-    before = time.time()
-    os.write(terminal, keys)
-    wait_for(terminal, text)
-    return before, time.time()
-
-
-def check_timer(folder):
-    write_plan(folder, {"fixed": 3})
-    with until_killed(folder) as (terminal, child):
-        wait_for(terminal, b"Planner")
-        start = press(terminal, b"b ", b"leave")  # "leave the timer running"
-        press(terminal, b"\x1a", b"\x1b[?1049l")
-        time.sleep(3)
-        child.send_signal(signal.SIGCONT)
-        wait_for(terminal, b"\x07")
-
-    with until_killed(folder) as (terminal, child):
-        wait_for(terminal, b"over")
-        stop = press(terminal, b"\r", b"undo")
-
-    with open(f"{folder}/plan.json") as file:
-        plan = json.load(file)
-    assert plan["done_count"] == 1 and "timer" not in plan
-    assert int(stop[0] - start[1]) <= plan["dips"][0]["fixed"] <= int(stop[1] - start[0])
-
-
-def check_usual_order(folder):
-    write_plan(folder)
-    with until_killed(folder) as (terminal, child):
-        wait_for(terminal, b"Planner")
-        press(terminal, b"o", b"Laid")
-        press(terminal, b"q", b"\x1b[?1049l")
-        assert child.wait(30) == 0
-
-    with open(f"{folder}/plan.json") as file:
-        plan = json.load(file)
-    assert plan["dips"] == ["proposed"] * 12 and len(plan["areas"]) == AREAS
-    assert all((area["first_dip"], area["last_dip"]) == (0, area["tone"]) for area in plan["areas"])
-
-
-def check_linked(folder, link, target):
+def check_link_keeps_plan(folder, link, target):
     """One of the two files is a link to the other, which holds the plan until it's removed."""
     write_plan(folder)
     os.rename(f"{folder}/plan.json", f"{folder}/{target}")
     os.symlink(target, f"{folder}/{link}")
     for is_removed in False, True:
-        with until_killed(folder) as (terminal, child):
-            wait_for(terminal, b"Planner")
+        with Program(folder) as program:
+            program.wait_for(b"Planner")
             if is_removed:
                 os.remove(f"{folder}/{target}")
-            press(terminal, b"s", b"replace")
-            press(terminal, b"q", b"\x1b[?1049l")
-            assert child.wait(30) == 0
+            program.press(b"s", b"replace")
+            assert program.stop() == 0
 
-        with open(f"{folder}/plan.json") as file:
-            assert len(json.load(file)["areas"]) == AREAS
+        assert len(saved_plan(folder)["areas"]) == AREAS
 
 
-def check_pipe_at_exit(folder):
+def check_replaced_plan_is_printed(folder):
     write_plan(folder)
-    with until_killed(folder) as (terminal, child):
-        wait_for(terminal, b"Planner")
+    with Program(folder) as program:
+        program.wait_for(b"Planner")
         os.remove(f"{folder}/plan.json")
         os.mkfifo(f"{folder}/plan.json")
-        press(terminal, b"q", b'"done_count"')  # This is near the end of the printed plan.
-        assert child.wait(30) == 1
+        assert program.stop(last_text=b'"done_count"') == 1  # This is near the end of the plan.
 
 
-check_linked("linked-checklist", "checklist.txt", "plan.json")
-check_linked("linked-plan", "plan.json", "checklist.txt")
-check_pipe_at_exit("piped-plan")
-check_timer("timed")
-check_usual_order("usual")
-check("quit", b"q", 0)
-check("interrupted", b"\x03", 130)
-check("terminated", signal.SIGTERM, -signal.SIGTERM)
+def check_timer_follows_clock(folder):
+    write_plan(folder, {"fixed": 3})
+    with Program(folder) as program:
+        program.wait_for(b"Planner")
+        start = program.press(b"b ", b"leave")  # "leave the timer running"
+        program.press(b"\x1a", LEAVE_FULL_SCREEN)
+        time.sleep(3)
+        program.child.send_signal(signal.SIGCONT)
+        program.wait_for(b"\x07")
+
+    with Program(folder) as program:
+        program.wait_for(b"over")
+        stop = program.press(b"\r", b"undo")
+
+    plan = saved_plan(folder)
+    assert plan["done_count"] == 1 and "timer" not in plan
+    assert int(stop[0] - start[1]) <= plan["dips"][0]["fixed"] <= int(stop[1] - start[0])
+
+
+def check_usual_order_is_saved(folder):
+    write_plan(folder)
+    with Program(folder) as program:
+        program.wait_for(b"Planner")
+        program.press(b"o", b"Laid")
+        assert program.stop() == 0
+
+    plan = saved_plan(folder)
+    assert plan["dips"] == ["proposed"] * 12 and len(plan["areas"]) == AREAS
+    assert all((area["first_dip"], area["last_dip"]) == (0, area["tone"]) for area in plan["areas"])
+
+
+check_exit_keeps_last_change("quit", b"q", 0)
+check_exit_keeps_last_change("interrupted", b"\x03", 130)
+check_exit_keeps_last_change("terminated", signal.SIGTERM, -signal.SIGTERM)
 
 with open("outside.txt", "w") as file:
     file.write("not the plate's")
-check_unreadable("folder", os.mkdir)
-check_unreadable("link", lambda at: os.symlink("../outside.txt", at))
-check_unreadable("broken-link", lambda at: os.symlink("../missing.txt", at))
-check_unreadable("loop", lambda at: os.symlink("checklist.txt", at))
-check_unreadable("pipe", os.mkfifo)
+check_unreadable_checklist_is_left_alone("folder", os.mkdir)
+check_unreadable_checklist_is_left_alone("link", lambda at: os.symlink("../outside.txt", at))
+check_unreadable_checklist_is_left_alone("broken-link", lambda at: os.symlink("../missing.txt", at))
+check_unreadable_checklist_is_left_alone("loop", lambda at: os.symlink("checklist.txt", at))
+check_unreadable_checklist_is_left_alone("pipe", os.mkfifo)
 with open("outside.txt") as file:
     assert file.read() == "not the plate's" and not os.path.exists("missing.txt")
+
+check_link_keeps_plan("linked-checklist", "checklist.txt", "plan.json")
+check_link_keeps_plan("linked-plan", "plan.json", "checklist.txt")
+check_replaced_plan_is_printed("piped-plan")
+check_timer_follows_clock("timed")
+check_usual_order_is_saved("usual")

@@ -262,7 +262,7 @@ fn App.finish_dip_as_typed(edit self) -> Bool {
 
 pub fn App.ask(edit self, question: Question) {
   if question is :add_area and @schedule.plan.strip.patches.is_empty() { return @ask(:set_strip) }
-  if question is :add_area and @schedule.plan.next_dip() is none {
+  if question is :add_area and @schedule.plan.is_all_done() {
     @notice = Refusal.all_done.message()
     return
   }

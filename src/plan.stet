@@ -33,6 +33,10 @@ pub data ShownLength { length: Seconds, was_proposed: Bool }
 
 // The length that the proposal has to keep, or none if that's for it to choose.
 pub fn Dip.known_length(self) -> Seconds? {
+  // Other claims share this with the code, so it has its own.
+  claim (result is none) == (self is :proposed)
+  claim if self is :fixed(length) | :done(length, _) { result == length }
+
   match self {
     :proposed => none
     :fixed(length) | :done(length, _) => length
@@ -117,6 +121,8 @@ pub fn Plan.new() -> Plan {
 pub fn Plan.target(self, area: Size) -> strip.PatchTime { @strip.patches[@areas[area].tone] }
 
 pub fn Plan.is_done(self, dip: Size) -> Bool { @dips.get(dip) is some(:done(_, _)) }
+
+pub fn Plan.is_all_done(self) -> Bool { @is_done(@dips.size - 1) }
 
 pub fn Plan.done_count(self) -> Size {
   claim result <= @dips.size
@@ -245,7 +251,7 @@ pub fn Plan.correct_dip(edit self, dip: Size, took: Seconds) {
 // Makes a done dip a proposed one, if it's the last that's done.
 pub fn Plan.take_back_dip(edit self, dip: Size) {
   require @timer is none and @is_done(dip)
-  claim fails == old @is_done(dip + 1)
+  claim fails == (dip + 1 < old @done_count())
   claim @dips == if succeeds { (old @dips).with_item_at(dip, :proposed) } else { old @dips }
 
   if @is_done(dip + 1) { fail Refusal.not_last_done(@done_count() - 1) }
@@ -254,7 +260,7 @@ pub fn Plan.take_back_dip(edit self, dip: Size) {
 
 // Makes the next dip done, at the time that it really took in place of the one that was shown.
 pub fn Plan.finish_dip(edit self, took: Seconds, shown: Seconds) {
-  require @next_dip() is not none
+  require not @is_all_done()
   spec next = old @done_count()
   claim @dips == (old @dips).with_item_at(next, :done(took, ShownLength {
     length: shown,
@@ -267,7 +273,7 @@ pub fn Plan.finish_dip(edit self, took: Seconds, shown: Seconds) {
 }
 
 pub fn Plan.set_timer(edit self, timer: Timer?) {
-  require @next_dip() is not none
+  require not @is_all_done()
 
   @timer = timer
 }
@@ -282,7 +288,7 @@ pub fn Plan.add_dip_after(edit self, dip: Size) {
       old @dips
     }
 
-  claim fails == old @is_done(dip + 1)
+  claim fails == (dip + 1 < old @done_count())
 
   if @is_done(dip + 1) { fail Refusal.before_done(dip + 1) }
   @dips.insert(dip + 1, :proposed)

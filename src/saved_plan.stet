@@ -24,6 +24,10 @@ SavedPlan is Json { is_saved = true }
 
 type SavedDip = proposed | fixed(Seconds)
 
+fn saved_form(dip: Dip) -> SavedDip {
+  if dip.known_length() is some(length) { :fixed(length) } else { :proposed }
+}
+
 fn SavedPlan.dip(self, dip: Size) -> Dip {
   :fixed(length) = @dips[dip] else return :proposed
   if dip < @done_count {
@@ -62,11 +66,7 @@ fn SavedPlan.of(plan: Plan) -> SavedPlan {
   SavedPlan {
     strip: plan.strip,
     areas: plan.areas,
-    dips: plan.dips.map(dip => if dip.known_length() is some(length) {
-      :fixed(length)
-    } else {
-      :proposed
-    }),
+    dips: plan.dips.map(dip => saved_form(dip)),
     done_count,
     intended,
     timer: plan.timer,

@@ -197,7 +197,7 @@ pub proof fn overbitten_gets_too_much(plan: Plan, lengths: [Int]) {
 // This can't be a `proof fn` like the others, since it calls `finish_dip`, which edits a plan. So
 // it's code that nothing calls, and its result is `ProofOnly` because that uses spec functions.
 pub fn dip_as_shown_overbites_nothing(plan: Plan, shown: Seconds) -> ProofOnly<Bool> {
-  require plan.next_dip() is not none
+  require not plan.is_all_done()
   require if plan.dips[plan.done_count()] is :fixed(length) { shown == length }
   claim result
 

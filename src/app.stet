@@ -178,6 +178,10 @@ pub fn App.take_back_dip(edit self) {
 }
 
 pub fn App.lay_out(edit self) {
+  // It gives the usual order, or else changes nothing.
+  claim @schedule.plan == old @schedule.plan
+    or usual_order.is_usual_order(@schedule.plan.areas, @schedule.plan.dips.size)
+
   // It takes no area further from its target.
   claim every area in 0..(old @schedule).times.size {
     @schedule.miss(area).abs() <= (old @schedule).miss(area).abs()

@@ -8,7 +8,7 @@ part proofs/usual_order
 
 // The usual order has a dip for each tone in use, lightest first. Every area is drawn at the start,
 // and varnished after the dip of its tone.
-spec fn is_usual_order(areas: [Area], dip_count: Int) -> Bool {
+pub spec fn is_usual_order(areas: [Area], dip_count: Int) -> Bool {
   every area in areas { area.first_dip == 0 and area.last_dip < dip_count }
     and every dip in 0..dip_count {
       any area in areas { area.last_dip == dip }

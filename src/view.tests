@@ -13,6 +13,27 @@ test "a new plan asks for the strip, and then takes areas and their tones" {
   expect not shows(desk.press(down), "doesn't have that tone")
 }
 
+test "README.md's first plate runs as shown" {
+  var desk = Desk.new(Plan.new())
+  expect shows(desk.press("30s 1m 2m 4m\raSky\r1aSea\r3aBoat\r4"), "2 warnings")
+  screen = desk.press("o")
+  for line in [
+    "                             Dip 1 Dip 2 Dip 3",
+    "  Area   Tone Target   Gets  0:30  1:30  2:00",
+    "  Sky       1   0:30   0:30  D━━━━V  ·     ·",
+    "  Sea       3   2:00   2:00  D━━━━━━━━━━V  ·",
+    "> Boat      4   4:00   4:00  D━━━━━━━━━━━━━━━━━",
+  ] {
+    expect screen.contains(line)
+  }
+
+  expect shows(desk.press("sb "), "Draw Sky Draw Sea Draw Boat")
+  _ = desk.wait(35s)
+  next = desk.press("\r")
+  expect desk.bells == 1 and shows(next, "Dip 2 of 3 Length 1:25") and shows(next, "Varnish Sky")
+  expect shows(next, "out of date") and not shows(desk.press("s"), "out of date")
+}
+
 test "adding an area asks for the strip again if she skipped it" {
   var desk = Desk.new(Plan.new())
   expect not shows(desk.press(escape), "Your test strip")
